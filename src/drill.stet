@@ -1,0 +1,93 @@
+// Reads a coach's drill, which has one shot on each line:
+//
+//   # across  depth  spin    interval
+//   -400      1100   top:40  1.2
+
+must not panic
+
+import ./court { Across, Depth, Spot }
+
+// The wheels give a ball topspin or backspin, and rolling the head turns some or all of that into
+// sidespin. A ball with left spin curves to the player's left.
+pub table SpinKind | word: Str    | is_backward: Bool | roll_degrees: Int {
+  top              | "top"        | false             | 0
+  back             | "back"       | true              | 0
+  left             | "left"       | false             | -90
+  right            | "right"      | false             | 90
+  top_left         | "top-left"   | false             | -45
+  top_right        | "top-right"  | false             | 45
+  back_left        | "back-left"  | true              | 45
+  back_right       | "back-right" | true              | -45
+}
+
+pub data Spin { kind: SpinKind, turns_per_second: u16 }
+
+pub const no_spin = Spin { kind: :top, turns_per_second: 0 }
+
+// The interval is the time from the ball before this one, or from the start of the drill.
+pub data Shot { spot: Spot, spin: Spin, interval_ms: u32 }
+
+pub type Seconds = Decimal(3)
+
+pub table Mistake | message: Str {
+  not_utf8        | "the line isn't UTF-8"
+  not_four_words  | "expected ACROSS DEPTH SPIN INTERVAL, as in -400 1100 top:40 1.2"
+  bad_across      | "ACROSS must be a whole number of millimeters from -762 to 762"
+  bad_depth       | "DEPTH must be a whole number of millimeters from 0 to 1370"
+  bad_spin        | "SPIN must be none, or a kind and its turns per second, as in top:40"
+  bad_spin_kind   | "a spin's kind is top, back, left, right, or a pair such as back-left"
+  bad_spin_rate   | "a spin's turns per second must be a whole number from 0 to 65535"
+  bad_interval    | "INTERVAL must be from 0 to 4294967.295 seconds, with up to three decimals"
+}
+
+pub data BadLine { number: Int, mistake: Mistake }
+
+pub fn parse(input: [u8]) -> List<Shot> {
+  var shots = List<Shot>()
+  for index, line in input.split('\n').list() {
+    shot = parse_line(line) catch mistake { fail BadLine { number: index + 1, mistake } }
+    if shot is some(found) { shots.push(found) }
+  }
+
+  shots
+}
+
+// Returns none for a line that has only blanks or a comment.
+fn parse_line(line: [u8]) -> Shot? {
+  (before_comment, _) = line.cut('#')
+  text = before_comment.utf8() else fail Mistake.not_utf8
+  words = text.trim_prefix("\u{feff}").words().list()  // Some editors write a byte-order mark.
+  if words.is_empty() { return none }
+
+  [across, depth, spin, interval] = words else fail Mistake.not_four_words
+  across_mm = parse_across(across) else fail Mistake.bad_across
+  depth_mm = parse_depth(depth) else fail Mistake.bad_depth
+  Shot {
+    spot: Spot { across_mm, depth_mm },
+    spin: parse_spin(spin),
+    interval_ms: parse_interval(interval) else fail Mistake.bad_interval,
+  }
+}
+
+fn parse_across(word: Str) -> Across? { Across.of(try word.to_int()) }
+
+fn parse_depth(word: Str) -> Depth? { Depth.of(try word.to_int()) }
+
+fn parse_interval(word: Str) -> u32? { u32.of((try Seconds.read(word)).units) }
+
+fn parse_spin(word: Str) -> Spin {
+  if word == "none" { return no_spin }
+
+  (name, some(digits)) = word.cut(':') else fail Mistake.bad_spin
+  kind = SpinKind.all.first_where(kind => kind.word == name) else fail Mistake.bad_spin_kind
+  rate = digits.to_u64() else fail Mistake.bad_spin_rate
+  turns_per_second = u16.of(rate) else fail Mistake.bad_spin_rate
+
+  // There's no reason to roll the head for a ball that doesn't spin.
+  if turns_per_second == 0 { no_spin } else { Spin { kind, turns_per_second } }
+}
+
+// Writes a spin as the coach does.
+pub fn Spin.label(self) -> Text {
+  if @turns_per_second == 0 { "none" } else { "{@kind.word}:{@turns_per_second}" }
+}

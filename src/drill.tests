@@ -1,0 +1,53 @@
+test "a drill with comments, blank lines and Windows line endings" {
+  shots = parse("\u{feff}# warm-up\r\n\r\n-400 1100 top:40 1.2 # backhand\r\n\t0  300\tnone 2")
+  expect shots == [
+    Shot {
+      spot: Spot { across_mm: -400, depth_mm: 1100 },
+      spin: Spin { kind: :top, turns_per_second: 40 },
+      interval_ms: 1200,
+    },
+    Shot { spot: Spot { across_mm: 0, depth_mm: 300 }, spin: no_spin, interval_ms: 2000 },
+  ]
+}
+
+test "every shot that's written is read back, in order" (shots: List<Shot>) {
+  lines = shots.map(shot => {
+    interval = Seconds.units(shot.interval_ms)
+    "{shot.spot.across_mm} {shot.spot.depth_mm} {shot.spin.label()} {interval}"
+  })
+
+  expected = shots.map(shot => {
+    if shot.spin.turns_per_second == 0 { Shot { ..shot, spin: no_spin } } else { shot }
+  })
+
+  expect parse(lines.join("\n")) == expected
+}
+
+fn mistake_in(line: [u8]) -> Mistake? {
+  _ = parse(line) catch bad { return bad.mistake }
+  none
+}
+
+test mistake_in {
+  "762 1370 back-left:65535 4294967.295" => none
+  "-762 0 left:0 0"                      => none
+  [0xff]                                 => :not_utf8
+  "0 900 none"                           => :not_four_words
+  "0 900 top 40 1"                       => :not_four_words
+  "763 900 none 1"                       => :bad_across
+  "-763 900 none 1"                      => :bad_across
+  "1.5 900 none 1"                       => :bad_across
+  "0 1371 none 1"                        => :bad_depth
+  "0 -1 none 1"                          => :bad_depth
+  "0 900 top 1"                          => :bad_spin
+  "0 900 up:40 1"                        => :bad_spin_kind
+  "0 900 top:-40 1"                      => :bad_spin_rate
+  "0 900 top:65536 1"                    => :bad_spin_rate
+  "0 900 none -1"                        => :bad_interval
+  "0 900 none 0.0005"                    => :bad_interval
+  "0 900 none 4294967.296"               => :bad_interval
+}
+
+test "a mistake's line number counts comments and blank lines" {
+  expect parse("# one\n\n0 900 none 1\noops\n") fails BadLine { number: 4, .. }
+}
