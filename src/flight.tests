@@ -1,0 +1,111 @@
+import ./fixed { degree }
+
+data PlainFlight { across: F64, depth: F64, clearance: F64? }
+
+// A plain version in meters and floats, with steps that are 150 times as short.
+fn plain_flight(launch: Launch) -> PlainFlight {
+  pan = (F64(launch.pan) / 1000.0).to_radians()
+  tilt = (F64(launch.tilt) / 1000.0).to_radians()
+  roll = (F64(launch.roll) / 1000.0).to_radians()
+  spin = F64(launch.spin_speed) / 1e6
+  forward = [pan.sin() * tilt.cos(), pan.cos() * tilt.cos(), tilt.sin()]
+  right = [pan.cos(), -pan.sin(), 0.0]
+  up = [-pan.sin() * tilt.sin(), -pan.cos() * tilt.sin(), tilt.cos()]
+
+  // Topspin pushes the ball this way at first, and lift turns the velocity in the plane that has
+  // both this and `forward`.
+  push = [0, 1, 2].map(i => right[i] * roll.sin() - up[i] * roll.cos())
+
+  dt = 0.00005
+  var position = [0.0, -1.37, 0.28], clearance: F64? = none
+  var velocity = forward.map(part => part * F64(launch.speed) / 1e6)
+  while position[2] > 0.0 {
+    var squares = 0.0, along_forward = 0.0, along_push = 0.0
+    for i in 0..3 {
+      squares += velocity[i] * velocity[i]
+      along_forward += velocity[i] * forward[i]
+      along_push += velocity[i] * push[i]
+    }
+
+    speed = squares.sqrt()
+    lift = if spin == 0.0 { 0.0 } else { spin / (2.0 * spin.abs() + speed) }
+    for i in 0..3 {
+      turn = along_forward * push[i] - along_push * forward[i]
+      pull = if i == 2 { 9.81 } else { 0.0 }
+      change = (0.279 * speed * (lift * turn - 0.45 * velocity[i]) - pull) * dt
+      position[i] += (velocity[i] + change / 2.0) * dt
+      velocity[i] += change
+    }
+
+    if clearance is none and position[1] >= 0.0 { clearance = position[2] - 0.153 }
+  }
+
+  PlainFlight { across: position[0], depth: position[1], clearance }
+}
+
+fn is_within_3_mm(micrometers: Int, meters: F64) -> Bool {
+  (F64(micrometers) / 1e6 - meters).abs() < 0.003
+}
+
+test "fixed point agrees with a plain version in floats" {
+  (speed, tilt) = each((11 * meter, 0), (7 * meter, 10 * degree), (5 * meter, 45 * degree))
+  launch = Launch {
+    speed,
+    spin_speed: each(-8 * meter, 0, 2 * meter, 8 * meter),
+    pan: each(0, 15 * degree),
+    tilt,
+    roll: each(0, -45 * degree, 90 * degree),
+  }
+
+  flight = fly(launch)
+  plain = plain_flight(launch)
+  expect is_within_3_mm(flight.across, plain.across) and is_within_3_mm(flight.depth, plain.depth)
+  expect (flight.crossing is none) == (plain.clearance is none)
+  if flight.crossing is some(crossing) and plain.clearance is some(clearance) {
+    expect is_within_3_mm(crossing.clearance, clearance)
+  }
+}
+
+const drive = Launch { speed: 6 * meter, spin_speed: 0, pan: 0, tilt: 10 * degree, roll: 0 }
+
+test "topspin dips, backspin floats and sidespin curves" {
+  plain = fly(drive)
+  expect fly(Launch { ..drive, spin_speed: 5 * meter }).depth < plain.depth - 200 * millimeter
+  expect fly(Launch { ..drive, spin_speed: -5 * meter }).depth > plain.depth + 200 * millimeter
+  expect plain.across == 0
+  expect fly(Launch { ..drive, spin_speed: 5 * meter, roll: 90 * degree }).across > 100 * millimeter
+}
+
+test "a ball is only good if it clears the net and lands on the player's half" {
+  expect fly(drive).is_good()
+  expect not fly(Launch { ..drive, speed: 9 * meter }).is_good()
+  expect not fly(Launch { ..drive, pan: -25 * degree }).is_good()
+  expect fly(Launch { ..drive, speed: 2 * meter }).crossing is none
+  expect fly(Launch { ..drive, tilt: 3 * degree }).crossing is some(low) and low.hits_net
+}
+
+test "a steep ball clips a net that a flat one at the same height clears" {
+  position = Vector { x: 0, y: 0, z: 163 * millimeter }
+  flat = Ball { position, velocity: Vector { x: 0, y: 5 * meter, z: 0 } }
+  steep = Ball { position, velocity: Vector { x: 0, y: meter, z: -3 * meter } }
+  expect flat.crossing() == Crossing { clearance: 10 * millimeter, hits_net: false }
+  expect steep.crossing() == Crossing { clearance: 10 * millimeter, hits_net: true }
+}
+
+test "any launch comes down, and so does its mirror image" (launch: Launch) {
+  flight = fly(launch)
+  mirrored = fly(Launch { ..launch, pan: -launch.pan, roll: -launch.roll })
+  expect mirrored == Flight { ..flight, across: -flight.across }
+}
+
+test "the most extreme launches come down without overflow" {
+  flight = fly(Launch {
+    speed: each(-30 * meter, 0, 30 * meter),
+    spin_speed: each(-30 * meter, 0, 30 * meter),
+    pan: each(0, 100 * degree),
+    tilt: each(-100 * degree, 0, 90 * degree),
+    roll: each(0, 100 * degree),
+  })
+
+  expect flight.across.abs() < 30 * meter and flight.depth.abs() < 30 * meter
+}
