@@ -116,9 +116,11 @@ fn Ball.crossing(self) -> Crossing {
   Crossing { clearance, hits_net }
 }
 
+pub fn Flight.clears_net(self) -> Bool { @crossing is some(crossing) and not crossing.hits_net }
+
 // Whether the ball clears the net, and lands on the player's half.
 pub fn Flight.is_good(self) -> Bool {
-  (@crossing is some(crossing) and not crossing.hits_net)
+  @clears_net()
     and @across.abs() <= court.half_width_mm * millimeter
     and 0 <= @depth <= court.half_length_mm * millimeter
 }

@@ -14,6 +14,10 @@ pub const min_tilt = -20 * degree
 pub const max_tilt = 55 * degree
 pub const max_roll = 90 * degree
 
+// How far from its setting a wheel or an angle may be when a ball is released.
+pub const wheel_tolerance = 4 * rpm
+pub const angle_tolerance = degree / 20
+
 pub type WheelSpeed = Int where -7000 * rpm <= it <= 7000 * rpm
 
 // A wheel with a positive speed pushes the ball forward. For heavy spin, one of them runs backward.

@@ -10,6 +10,10 @@ const accuracy = millimeter
 pub const min_drive = 300 * rpm
 const max_rounds = 30
 
+// A poor guess can run into one of the machine's limits once or twice on its way to the answer. A
+// search that keeps doing so is after something that the machine can't do.
+const max_blocked_rounds = 4
+
 // The slopes are measured over these distances.
 const drive_probe = 10 * rpm
 const tilt_probe = degree / 5
@@ -74,7 +78,11 @@ pub fn bearing(across: Int, depth: Int) -> Int {
 }
 
 pub fn refine(goal: Goal, guess: Aim) -> Attempt {
-  var aim = goal.within_limits(guess)
+  claim min_drive <= result.aim.drive <= goal.max_drive()
+  claim -max_pan <= result.aim.pan <= max_pan and min_tilt <= result.aim.tilt <= max_tilt
+  claim if result.is_reached { goal.miss(result.aim) is some(miss) and miss.is_negligible() }
+
+  var aim = goal.within_limits(guess), blocked_rounds = 0
   for round in 1..=max_rounds {
     miss = goal.miss(aim)
     if miss is some(known) and known.is_negligible() {
@@ -82,13 +90,11 @@ pub fn refine(goal: Goal, guess: Aim) -> Attempt {
     }
 
     wanted = newton_step(goal, aim, miss) else aim.farther()
-
-    // If the drive is at its limit and still too slow, the rest of the step would only lead astray.
-    if aim.drive == goal.max_drive() and wanted.drive > aim.drive {
+    aim = goal.within_limits(wanted)
+    if aim != wanted { blocked_rounds += 1 }
+    if blocked_rounds == max_blocked_rounds {
       return Attempt { aim, is_reached: false, rounds: round }
     }
-
-    aim = goal.within_limits(wanted)
   }
 
   Attempt { aim, is_reached: false, rounds: max_rounds }

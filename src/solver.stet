@@ -1,0 +1,103 @@
+// Finds the settings that land a shot on its spot, or says why there's none.
+
+import ./court { Spot }
+import ./drill { Spin }
+import ./fixed { degree }
+import ./flight { Flight, fly, millimeter }
+import ./guesses { Arc }
+import ./pose { Pose, angle_tolerance, rpm, wheel_tolerance }
+import ./search { Goal, Twist }
+
+pub data Setting { arc: Arc, pose: Pose }
+
+pub table Obstacle | message: Str {
+  too_much_spin    | "the wheels can't run fast enough for this much spin"
+  out_of_reach     | "no flight that clears the net comes down there"
+  too_near_edge    | "the spot is so near an edge that the ball might miss the table"
+}
+
+// The settings are in order from the lowest arc to the highest.
+pub type Solution = found(List<Setting>) | not_found(Obstacle)
+
+// Whether the machine can take this pose, and it gives the ball this spin and lands it within a
+// millimeter of the spot each way.
+pub spec fn delivers(pose: Pose, spot: Spot, spin: Spin) -> Bool {
+  flown = fly(pose.launch())
+  direction = if spin.kind.is_backward { -1 } else { 1 }
+  pose.top.abs() <= 6000 * rpm
+    and pose.bottom.abs() <= 6000 * rpm
+    and -40 * degree <= pose.pan <= 40 * degree
+    and -20 * degree <= pose.tilt <= 55 * degree
+    and pose.top - pose.bottom == direction * spin.turns_per_second * 80 * rpm
+    and pose.roll == spin.kind.roll_degrees * degree
+    and (flown.crossing is some(crossing) and not crossing.hits_net)
+    and -1000 <= flown.across - spot.across_mm * 1000 <= 1000
+    and -1000 <= flown.depth - spot.depth_mm * 1000 <= 1000
+}
+
+pub fn solve(spot: Spot, spin: Spin) -> Solution {
+  claim if result is :found(settings) {
+    settings.size > 0 and every setting in settings { delivers(setting.pose, spot, spin) }
+  }
+
+  var settings = List<Setting>(), obstacle = Obstacle.out_of_reach
+  for arc in Arc.all {
+    pose = solve_arc(spot, spin, arc) catch met {
+      // If any arc reached the spot, moving the spot a little is the advice that the coach needs.
+      if obstacle is not :too_near_edge { obstacle = met }
+      continue
+    }
+
+    settings.push(Setting { arc, pose })
+  }
+
+  if settings.is_empty() { :not_found(obstacle) } else { :found(settings) }
+}
+
+fn solve_arc(spot: Spot, spin: Spin, arc: Arc) -> Pose {
+  claim if succeeds { delivers(result, spot, spin) }
+
+  goal = goal_for(spot, spin, arc) else fail Obstacle.too_much_spin
+  attempt = search.refine(goal, guesses.first_guess(goal, arc))
+  if not attempt.is_reached {
+    fail if attempt.aim.drive == goal.max_drive() { Obstacle.too_much_spin } else { :out_of_reach }
+  }
+
+  pose = goal.pose(attempt.aim)
+  flown = fly(pose.launch())
+  if not flown.clears_net() { fail Obstacle.out_of_reach }
+  if not has_margin(pose, flown) { fail Obstacle.too_near_edge }
+  pose
+}
+
+// Returns none if the spin alone would take all of the wheels' speed.
+fn goal_for(spot: Spot, spin: Spin, arc: Arc) -> Goal? {
+  twist = Int(spin.turns_per_second) * pose.twist_per_turn
+  Goal {
+    across: spot.across_mm * millimeter,
+    depth: spot.depth_mm * millimeter,
+    clearance: arc.clearance_mm * millimeter,
+    twist: try Twist.of(if spin.kind.is_backward { -twist } else { twist }),
+    roll: spin.kind.roll_degrees * degree,
+  }
+}
+
+// Whether the ball stays on the table however the machine errs within its tolerances. Errors this
+// small simply add up, so five flights cover all 32 extremes, with a millimeter to spare.
+fn has_margin(setting: Pose, flown: Flight) -> Bool {
+  nudged_poses = [
+    Pose { ..setting, top: setting.top + wheel_tolerance },
+    Pose { ..setting, bottom: setting.bottom + wheel_tolerance },
+    Pose { ..setting, pan: setting.pan + angle_tolerance },
+    Pose { ..setting, tilt: setting.tilt + angle_tolerance },
+    Pose { ..setting, roll: setting.roll + angle_tolerance },
+  ]
+  var widest = flown.across.abs() + millimeter, deepest = flown.depth + millimeter
+  for nudged_pose in nudged_poses {
+    nudged = fly(nudged_pose.launch())
+    widest += (nudged.across - flown.across).abs()
+    deepest += (nudged.depth - flown.depth).abs()
+  }
+
+  Flight { ..flown, across: widest, depth: deepest }.is_good()
+}

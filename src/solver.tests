@@ -1,0 +1,113 @@
+import ./court { Across, Depth }
+import ./drill { SpinKind }
+import ./search { Aim }
+
+fn obstacle_for(
+  across_mm: Across,
+  depth_mm: Depth,
+  kind: SpinKind,
+  turns_per_second: u16,
+) -> Obstacle? {
+  match solve(Spot { across_mm, depth_mm }, Spin { kind, turns_per_second }) {
+    :found(_) => none
+    :not_found(obstacle) => obstacle
+  }
+}
+
+test obstacle_for {
+  0, 900, :top, 0      => none
+  -700, 1300, :top, 70 => none
+  0, 150, :back, 100   => none
+  0, 1300, :top, 100   => :too_much_spin
+  0, 700, :back, 142   => :too_much_spin
+  0, 700, :left, 65535 => :too_much_spin
+  0, 0, :top, 0        => :out_of_reach
+  0, 60, :back, 30     => :out_of_reach
+  762, 900, :top, 20   => :too_near_edge
+  -762, 900, :top, 20  => :too_near_edge
+  0, 1370, :back, 20   => :too_near_edge
+}
+
+test "every ordinary shot has a setting" {
+  set_time_limit(120s)
+  for kind in SpinKind.all {
+    for across_mm in [-740, -300, 0, 740] {
+      for depth_mm in [200, 450, 800, 1100, 1345] {
+        for turns_per_second in [0, 5, 30, 60] {
+          expect obstacle_for(across_mm, depth_mm, kind, u16(turns_per_second)) is none
+        }
+      }
+    }
+  }
+}
+
+test "a spin curves the ball the way that its name says" {
+  kind = each(SpinKind.all)
+  spot = Spot { across_mm: 0, depth_mm: 900 }
+  :found(settings) = solve(spot, Spin { kind, turns_per_second: 40 }) else panic("no setting")
+  pose = settings[0].pose
+
+  // To land on the center line, a ball that curves left has to start out to the right.
+  expect (pose.pan > degree) == kind.word.contains("left")
+  expect (pose.pan < -degree) == kind.word.contains("right")
+  expect (pose.top < pose.bottom) == kind.word.contains("back")
+}
+
+// Flies the ball with each of the five parts at each end of its tolerance.
+fn expect_good_at_every_extreme(spot: Spot, spin: Spin) {
+  :found(settings) = solve(spot, spin) else return
+  for setting in settings {
+    for corner in 0..32 {
+      signs = [0, 1, 2, 3, 4].map(bit => 2 * ((corner >> bit) & 1) - 1)
+      flown = fly(
+        Pose {
+          top: setting.pose.top + signs[0] * 4000,
+          bottom: setting.pose.bottom + signs[1] * 4000,
+          pan: setting.pose.pan + signs[2] * 50,
+          tilt: setting.pose.tilt + signs[3] * 50,
+          roll: setting.pose.roll + signs[4] * 50,
+        }.launch()
+      )
+      expect flown.is_good()
+      expect (flown.across - spot.across_mm * 1000).abs() <= 10_000
+      expect (flown.depth - spot.depth_mm * 1000).abs() <= 25_000
+    }
+  }
+}
+
+test "within tolerance, a ball is good and near its spot" (spot: Spot, kind: SpinKind, rate: u8) {
+  expect_good_at_every_extreme(spot, Spin { kind, turns_per_second: rate })
+}
+
+test "within tolerance, a ball is good even beside an edge or the net" {
+  set_time_limit(120s)
+  spin = Spin { kind: each(:top, :back, :right, :back_left), turns_per_second: each(10, 60) }
+  for inset in 0..24 by 2 {
+    expect_good_at_every_extreme(Spot { across_mm: 762 - inset, depth_mm: 1000 }, spin)
+    expect_good_at_every_extreme(Spot { across_mm: -700, depth_mm: 1370 - inset }, spin)
+    expect_good_at_every_extreme(Spot { across_mm: 700, depth_mm: 60 + 4 * inset }, spin)
+  }
+}
+
+test "the table's guess loses no shot that another guess finds" (
+  spot: Spot,
+  kind: SpinKind,
+  rate: u8,
+  arc: Arc,
+) {
+  goal = goal_for(spot, Spin { kind, turns_per_second: rate }, arc) else return
+  if search.refine(goal, guesses.first_guess(goal, arc)).is_reached { return }
+  for (drive, tilt) in [(1400, 50), (1800, 20), (2500, 10), (4000, 2)] {
+    guess = Aim { drive: drive * rpm, pan: 0, tilt: tilt * degree }
+    other = search.refine(goal, guess)
+
+    // Right at a limit, it's a matter of luck whether a search stops inside its last millimeter.
+    is_at_limit = other.aim.drive > goal.max_drive() - 10 * rpm or other.aim.tilt > 54 * degree
+    expect not other.is_reached or is_at_limit
+  }
+}
+
+test "a shot is found even if its first guess is beyond the wheels' limit" {
+  spot = Spot { across_mm: 165, depth_mm: 1151 }
+  expect solve_arc(spot, Spin { kind: :top_right, turns_per_second: 90 }, :high) succeeds
+}
