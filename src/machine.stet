@@ -26,6 +26,9 @@ pub type Part = wheels | head | feeder
 // How long the machine took to get ready, and which part was the last.
 pub data Changeover { ms: Int, slowest: Part }
 
+// How long a shot has to wait beyond its interval.
+pub fn Changeover.wait_ms(self, interval_ms: u32) -> Int { max(@ms - interval_ms, 0) }
+
 type SteadyMs = Int where 0 <= it <= settling_ms
 
 pub type Machine {

@@ -1,0 +1,99 @@
+// Chooses a setting for each shot, so that the whole drill waits as little as it can.
+//
+// A shot has a setting for each arc that can reach it, and a higher arc needs slower wheels. So the
+// time that a change of spin takes depends on the arcs on both sides of it.
+
+import ./drill { Shot }
+import ./machine { Changeover, Machine }
+import ./solver { Obstacle, Setting, Solution }
+
+// The changeover is a forecast, which supposes that the last ball left exactly on its setting.
+pub type Action = throw(Setting, Changeover) | skip(Obstacle)
+
+pub data Step { shot: Shot, action: Action }
+
+// The best way found to reach one setting of a shot: from which setting of the last shot that's
+// thrown, and how long that change takes.
+data Link { from: Size, changeover: Changeover }
+
+// Where a series of choices leaves the machine. Less waiting wins, and then lower arcs.
+data Route { machine: Machine, wait_ms: Int, height: Int }
+
+fn Route.cost(self) -> (Int, Int) { (@wait_ms, @height) }
+
+pub fn plan(shots: [Shot]) -> List<Step> {
+  claim result.size == shots.size
+  claim every i, step in result { step.shot == shots[i] }
+
+  // A shot is skipped only if the solver found nothing, and otherwise gets one of its own settings.
+  claim every step in result {
+    match step.action {
+      :throw(setting, _) => solver.delivers(setting.pose, step.shot.spot, step.shot.spin)
+      :skip(obstacle) => solver.solve(step.shot.spot, step.shot.spin) == :not_found(obstacle)
+    }
+  }
+
+  solutions = shots.map(shot => solver.solve(shot.spot, shot.spin))
+  choices = choose(shots, solutions)
+  var steps = List<Step>()
+  for i, shot in shots {
+    action: Action = match solutions[i] {
+      :found(settings) => {
+        choice = choices[i] else panic("a shot that has settings has a choice")
+        :throw(settings[choice.setting], choice.changeover)
+      }
+      :not_found(obstacle) => :skip(obstacle)
+    }
+
+    steps.push(Step { shot, action })
+  }
+
+  steps
+}
+
+data Choice { setting: Size, changeover: Changeover }
+
+// Finds the cheapest route through the shots' settings. It goes forward, keeping the best route to
+// each setting of the latest shot, and then follows the links back from the best of the last.
+fn choose(shots: [Shot], solutions: [Solution]) -> List<Choice?> {
+  var routes: List<Route> = [Route { machine: Machine.new(), wait_ms: 0, height: 0 }]
+  var links = List<List<Link>>()
+  for i, shot in shots {
+    :found(settings) = solutions[i] else {
+      links.push([])
+      continue
+    }
+
+    best = settings.map(setting => best_route(routes, setting, shot.interval_ms))
+    routes = best.map(((route, _)) => route)
+    links.push(best.map(((_, link)) => link))
+  }
+
+  var setting = routes.find_min_by(route => route.cost()) else panic("there's always a route")
+  var choices: List<Choice?> = List.filled(shots.size, none)
+  for i, shot_links in reverse links {
+    if shot_links.is_empty() { continue }
+    link = shot_links[setting]
+    choices[i] = Choice { setting, changeover: link.changeover }
+    setting = link.from
+  }
+
+  choices
+}
+
+// Extends each route to this setting, and returns the cheapest.
+fn best_route(routes: [Route], setting: Setting, interval_ms: u32) -> (Route, Link) {
+  extended = List.filled_by(routes.size, from => {
+    var machine = copy routes[from].machine
+    changeover = machine.change_to(setting.pose)
+    route = Route {
+      machine: Machine.after_ball(setting.pose),
+      wait_ms: routes[from].wait_ms + changeover.wait_ms(interval_ms),
+      height: routes[from].height + setting.arc.clearance_mm,
+    }
+
+    (route, Link { from, changeover })
+  })
+
+  extended.min_by(((route, _)) => route.cost()) else panic("there's always a route")
+}
