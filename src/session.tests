@@ -1,0 +1,56 @@
+import random
+import ./court { Spot }
+import ./drill { Spin, SpinKind }
+
+fn entries_for(text: Str) -> List<Entry> { run(planner.plan(drill.parse(text))) }
+
+fn times_for(text: Str) -> List<Int> { entries_for(text).map(entry => entry.at_ms) }
+
+test "with time to spare, the balls keep the coach's pace" {
+  expect times_for("0 900 top:40 2\n300 500 back:40 1.5\n0 900 none 3") == [2000, 3500, 6500]
+}
+
+test "after a wait, the next ball still gets its whole interval" {
+  expect times_for("0 900 none 2\n0 900 none 0.1\n0 900 none 1") == [2000, 2400, 3400]
+}
+
+test "a ball that's due just as the machine is ready doesn't wait" {
+  entries = entries_for("0 900 none 2\n0 900 none 0.4\n0 900 none 0.399")
+  expect entries[1].outcome is :thrown(on_time) and on_time.wait_ms == 0
+  expect entries[2].outcome is :thrown(late) and late.wait_ms == 1 and late.slowest is :feeder
+}
+
+test "the first ball waits for the wheels to spin up" {
+  // The slowest arc takes about 1760 rpm: 320 ms at the full rate, 120 to ease in and 20 to settle.
+  expect entries_for("0 900 none 0")[0].outcome is :thrown(throw)
+    and 455 <= throw.wait_ms <= 470
+    and throw.slowest is :wheels
+}
+
+test "a skipped shot leaves no gap in the pace" {
+  expect times_for("0 900 none 1\n0 0 none 5\n0 900 none 1") == [1000, 1000, 2000]
+}
+
+test "the longest intervals add up" {
+  expect times_for("0 900 none 4294967.295\n0 900 none 4294967.295") == [4294967295, 8589934590]
+}
+
+test "in a hurried drill, every ball is good and waits as the plan forecast" (seed: u32) {
+  var rng = random.new(seed)
+  steps = planner.plan(List.filled_by(8, _ => Shot {
+    spot: Spot { across_mm: rng.below(1525) - 762, depth_mm: rng.below(1371) },
+    spin: Spin { kind: SpinKind.all[rng.below(8)], turns_per_second: u16(rng.below(110)) },
+    interval_ms: u32(rng.below(1500)),
+  }))
+
+  for i, entry in run(steps) {
+    :throw(_, forecast) = steps[i].action else continue
+    :thrown(throw) = entry.outcome else panic("a planned shot wasn't thrown")
+    expect throw.flight.is_good()
+    expect (throw.flight.across - entry.shot.spot.across_mm * 1000).abs() <= 10_000
+    expect (throw.flight.depth - entry.shot.spot.depth_mm * 1000).abs() <= 25_000
+
+    // The last ball may have left up to a tolerance off its setting, which is a millisecond's move.
+    expect (throw.wait_ms - forecast.wait_ms(entry.shot.interval_ms)).abs() <= 1
+  }
+}
