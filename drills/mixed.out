@@ -26,4 +26,21 @@ shot   time  speed  across  depth  off by  note
    7  6.352   4.76     250    601       1  waited 0.015 s for the wheels
    8  7.552   8.95    -600    899       1
 
+############### net ###############
+ |               :               |
+ |               :               |
+ |               :               |
+ |               o               |
+ |               :               |
+ |               :               |
+ |               :    o          |
+ |         o     :               |
+ |               :               |
+ |   o           :               |
+ |               :               |
+ |      o        :        o      |
+ |               :         o     |
+ |               :               |
+ +-------------------------------+
+
 Threw 7 of 8 shots in 7.552 s. 2 had to wait, for 0.252 s in all.

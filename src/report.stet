@@ -9,6 +9,7 @@ import ./planner { Step }
 import ./pose { rpm }
 import ./session { Entry, Throw }
 import ./solver { Obstacle, Setting }
+import ./table_map
 
 type Hundredths = Decimal(2)
 
@@ -104,7 +105,11 @@ const drill_columns: List<Column> = [
 
 pub fn drill_text(entries: [Entry]) -> Text {
   rows = List.filled_by(entries.size, i => drill_row(i + 1, entries[i]))
-  "Drill\n\n{table_text(drill_columns, rows)}\n{summary(entries)}"
+  flights = entries.filter_map(entry => {
+    if entry.outcome is :thrown(throw) { some(throw.flight) } else { none }
+  })
+
+  "Drill\n\n{table_text(drill_columns, rows)}\n{table_map.draw(flights)}\n{summary(entries)}"
 }
 
 fn drill_row(number: Int, entry: Entry) -> List<Text> {
@@ -131,8 +136,14 @@ fn distance_from_spot(throw: Throw, shot: Shot) -> Int {
 }
 
 fn note(throw: Throw) -> Text {
-  if throw.wait_ms == 0 { return "" }
-  "waited {seconds(throw.wait_ms)} s for the {throw.slowest.name}"
+  var notes = List<Text>()
+  if throw.wait_ms > 0 {
+    notes.push("waited {seconds(throw.wait_ms)} s for the {throw.slowest.name}")
+  }
+
+  // The solver's margin should rule this out, but that isn't proved.
+  if not throw.flight.is_good() { notes.push("hit the net or missed the table") }
+  notes.join(", and ")
 }
 
 fn summary(entries: [Entry]) -> Text {
@@ -159,4 +170,10 @@ test two_places {
   -12_344, 1000 => "-12.34"
   -4, 1000      => "0.00"
   -50, 1000     => "-0.05"
+}
+
+test "a ball that isn't good is shown as such" {
+  still = machine.Machine.new().pose
+  throw = Throw { pose: still, flight: flight.fly(still.launch()), wait_ms: 5, slowest: :head }
+  expect note(throw) == "waited 0.005 s for the head, and hit the net or missed the table"
 }

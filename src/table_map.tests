@@ -1,0 +1,20 @@
+fn landing(across_mm: Int, depth_mm: Int) -> Flight {
+  crossing = flight.Crossing { clearance: 70 * millimeter, hits_net: false }
+  Flight { across: across_mm * millimeter, depth: depth_mm * millimeter, crossing }
+}
+
+test "the corners, the center line and balls that share a place" {
+  corners = [landing(-762, 0), landing(762, 1370)]
+  shared = List.filled(3, landing(0, 700)) + List.filled(10, landing(-400, 700))
+  lines = draw(shared + corners).lines().map(line => Text(line))
+  expect lines.size == 16
+  expect lines[0] == "############### net ###############"
+  expect lines[1] == " |o              :               |"
+  expect lines[8] == " |       *       3               |"
+  expect lines[14] == " |               :              o|"
+  expect lines[15] == " +-------------------------------+"
+}
+
+test "a ball that misses the table leaves no mark" {
+  expect draw([landing(763, 700), landing(0, 1371)]) == draw([])
+}
