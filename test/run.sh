@@ -20,7 +20,7 @@ expect_text() {
 
 printf '0 900 top:40 1\n' > drill
 expect_exit 0 "$PROGRAM" drill
-expect_text out '1 shot'
+expect_text out 'Threw 1 of 1 shot in 1.000 s.'
 
 expect_exit 2 "$PROGRAM" missing
 expect_text err 'no such file or folder'
