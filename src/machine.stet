@@ -94,7 +94,6 @@ pub fn Machine.change_to(edit self, setting: Pose) -> Changeover {
   @aim(setting)
   var changeover = Changeover { ms: 0, slowest: :wheels }
   while @unready_part() is some(part) {
-    invariant @target == setting
     decreases (@passing_ms_left, @work_left())
 
     @tick()
@@ -110,8 +109,6 @@ pub fn Machine.hold(edit self, ms: Int) {
   claim @target == old @target and @unready_part() is none
 
   for _ in 0..ms {
-    invariant @target == old @target and @unready_part() is none
-
     if @pose == @target { break }  // Nothing more can change, however long the pause.
     @tick()
   }

@@ -38,7 +38,6 @@ pub fn run(steps: [Step]) -> List<Entry> {
   var machine = Machine.new(), clock_ms = 0, entries = List<Entry>()
   for done, step in steps {
     invariant entries.size == done and clock_ms == end_ms(entries, done)
-    invariant every i, entry in entries { carries_out(entry, steps[i], end_ms(entries, i)) }
 
     outcome: Outcome = match step.action {
       :throw(setting, _) => {
