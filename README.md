@@ -24,7 +24,7 @@ A drill has one shot on each line, and `#` starts a comment:
 | spin | `none`, or a kind and its turns per second. The kinds are `top`, `back`, `left`, `right`, `top-left`, `top-right`, `back-left` and `back-right`. A `left` ball curves to the player's left |
 | interval | Seconds since the last ball, or since the start |
 
-In the plan, `change` is how long the machine needs to get ready for a shot, so any interval that long avoids its `wait`. On the map, `o` is one ball, a digit is that many, and `*` is ten or more.
+In the plan, `change` is how long the machine needs to get ready for a shot, and `wait` is how much longer that is than the shot's interval. On the map, `o` is one ball, a digit is that many, and `*` is ten or more.
 
 The exit code is 0 if every shot has a setting, 1 if any has none, 2 if the drill can't be read or has a mistake, and 3 if the output couldn't be written. Time is simulated: a drill of 1,000 shots takes about a quarter of a second.
 
@@ -40,7 +40,7 @@ A part has settled once it has been within tolerance for 20 ms. A ball takes 20 
 
 ## What's proved
 
-- Every ball leaves with both wheels and all three angles within tolerance of its setting, and the machine always gets there, from any state.
+- Every ball leaves with both wheels and all three angles within tolerance of its setting, and no shot can wait forever.
 - The plan and the record of the drill each have one entry for each shot that was read, in the same order. A shot is skipped only if the search found no setting for it, and every other shot is thrown.
 - The drill doesn't start until the plan has been written, and the plan has a line that names each shot with no setting.
 - Each ball's recorded time is the last ball's, plus its interval, plus its recorded wait, which is never negative.
