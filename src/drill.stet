@@ -31,6 +31,7 @@ pub type Seconds = Decimal(3)
 
 pub table Mistake | message: Str {
   not_utf8        | "the line isn't UTF-8"
+  bare_return     | "lines must end with LF or CR LF, and not with CR alone"
   not_four_words  | "expected ACROSS DEPTH SPIN INTERVAL, as in -400 1100 top:40 1.2"
   bad_across      | "ACROSS must be a whole number of millimeters from -762 to 762"
   bad_depth       | "DEPTH must be a whole number of millimeters from 0 to 1370"
@@ -54,6 +55,9 @@ pub fn parse(input: [u8]) -> List<Shot> {
 
 // Returns none for a line that has only blanks or a comment.
 fn parse_line(line: [u8]) -> Shot? {
+  // An editor may show a CR as a new line, whose shot a comment before it would silently swallow.
+  if line.trim().has('\r') { fail Mistake.bare_return }
+
   (before_comment, _) = line.cut('#')
   text = before_comment.utf8() else fail Mistake.not_utf8
   words = text.trim_prefix("\u{feff}").words().list()  // Some editors write a byte-order mark.
