@@ -43,9 +43,54 @@ pub table Mistake | message: Str {
 
 pub data BadLine { number: Int, mistake: Mistake }
 
+// Whether these are a drill's shots: one for each line that isn't blank or a comment, in order.
+pub spec fn lists_shots(input: [u8], shots: [Shot]) -> Bool {
+  spell_shots(input.parts('\n').filter(line => has_words(line)), shots)
+}
+
+spec fn spell_shots(lines: [List<u8>], shots: [Shot]) -> Bool {
+  shots.size == lines.size and every i, shot in shots { spells_shot(words_of(lines[i]), shot) }
+}
+
+spec fn has_words(line: [u8]) -> Bool { words_of(line).size > 0 }
+
+spec fn words_of(line: [u8]) -> List<List<u8>> {
+  text = line.cut('#').0
+  (if text.starts_with("\u{feff}") { text[3..] } else { text }).word_list()
+}
+
+spec fn spells_shot(words: [List<u8>], shot: Shot) -> Bool {
+  words.size == 4
+    and parsed_int(words[0]) == shot.spot.across_mm
+    and parsed_int(words[1]) == shot.spot.depth_mm
+    and spells_spin(words[2], shot.spin)
+    and words[3].utf8() is some(interval)
+    and Seconds.read(interval) == Seconds.units(shot.interval_ms)
+}
+
+spec fn spells_spin(word: [u8], spin: Spin) -> Bool {
+  (name, some(digits)) = word.cut(':') else return word == "none" and spin == no_spin
+  digits.size > 0
+    and (every digit in digits { '0' <= digit <= '9' })
+    and spin.turns_per_second == value_of_digits(digits, 10)
+    and any kind: SpinKind {
+      name == kind.word
+        and if spin.turns_per_second == 0 { spin == no_spin } else { spin.kind == kind }
+    }
+}
+
 pub fn parse(input: [u8]) -> List<Shot> {
+  claim if succeeds { lists_shots(input, result) }
+
+  // No shot is hidden in what an editor would show as a line of its own.
+  claim if succeeds {
+    every line in input.parts('\n') { not line.trim().has('\r') }
+  }
+
   var shots = List<Shot>()
   for index, line in input.split('\n').list() {
+    invariant spell_shots(input.parts('\n')[..index].filter(done => has_words(done)), shots)
+
     shot = parse_line(line) catch mistake { fail BadLine { number: index + 1, mistake } }
     if shot is some(found) { shots.push(found) }
   }
@@ -55,6 +100,14 @@ pub fn parse(input: [u8]) -> List<Shot> {
 
 // Returns none for a line that has only blanks or a comment.
 fn parse_line(line: [u8]) -> Shot? {
+  claim if succeeds { (result is not none) == has_words(line) }
+  claim if succeeds and result is some(shot) { spells_shot(words_of(line), shot) }
+
+  // A line that spells a shot is only refused for its encoding or a CR.
+  claim every shot: Shot {
+    if spells_shot(words_of(line), shot) { succeeds or fails :not_utf8 or fails :bare_return }
+  }
+
   // An editor may show a CR as a new line, whose shot a comment before it would silently swallow.
   if line.trim().has('\r') { fail Mistake.bare_return }
 
@@ -80,6 +133,11 @@ fn parse_depth(word: Str) -> Depth? { Depth.of(try word.to_int()) }
 fn parse_interval(word: Str) -> u32? { u32.of((try Seconds.read(word)).units) }
 
 fn parse_spin(word: Str) -> Spin {
+  claim if succeeds { spells_spin(word, result) }
+  claim every spin: Spin {
+    if spells_spin(word, spin) { succeeds }
+  }
+
   if word == "none" { return no_spin }
 
   (name, some(digits)) = word.cut(':') else fail Mistake.bad_spin
