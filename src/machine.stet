@@ -1,22 +1,13 @@
 // The wheels, the head and the feeder, which run together a millisecond at a time.
 
-import ./fixed { degree }
-import ./pose { Pose, angle_tolerance, rpm, wheel_tolerance }
-
-// The most that a wheel's speed or one of the head's angles can change in a millisecond.
-const wheel_rate = 5 * rpm
-const head_rate = 120 * degree / 1000
-
-// Near its target a motor eases in, and closes only this share of the gap each millisecond.
-const easing_divisor = 32
+import ./motion { at_rest, pose_at }
+import ./pose { Pose, angle_tolerance, wheel_tolerance }
 
 // A part has settled once it has stayed within tolerance for this long.
 const settling_ms = 20
 
-// While a ball passes between the wheels, it takes this share of their speed each millisecond,
-// and the head and the feeder stand still.
+// While a ball passes between the wheels, it slows them, and the head and the feeder stand still.
 const passing_ms = 20
-const drag_divisor = 256
 
 // After that, the feeder takes this long to bring up the next ball.
 const loading_ms = 380
@@ -34,21 +25,58 @@ type SteadyMs = Int where 0 <= it <= settling_ms
 pub type Machine {
   pub readonly pose: Pose,
   pub readonly target: Pose,
+  pub readonly last_ball: ProofOnly<Pose?>,  // the pose that it left with
+  pub readonly elapsed_ms: Size = 0,         // since the last ball, or since the start
   wheels_steady_ms: SteadyMs = 0,
   head_steady_ms: SteadyMs = 0,
   passing_ms_left: Size = 0,
   loading_ms_left: Size = 0,
 }
+  // The clock is true: the motors and the feeder have run for just this long.
+  claim @pose == pose_at(@last_ball, @target, @elapsed_ms)
+  claim @passing_ms_left == if @last_ball is none { 0 } else { max(20 - @elapsed_ms, 0) }
+  claim @loading_ms_left == if @last_ball is none { 0 } else { (400 - @elapsed_ms).clamp(0, 380) }
+
+  // So are the counts of how long each part has been steady.
+  claim wheels_were_steady(@last_ball, @target, @elapsed_ms, @wheels_steady_ms)
+  claim head_was_steady(@last_ball, @target, @elapsed_ms, @head_steady_ms)
   claim if @wheels_steady_ms > 0 { wheels_are_close(@pose, @target) and @passing_ms_left == 0 }
-  claim if @head_steady_ms > 0 { head_is_close(@pose, @target) }
+  claim if @head_steady_ms > 0 { head_is_close(@pose, @target) and @passing_ms_left == 0 }
 
 // Whether both wheels are within 4 rpm of a setting, and all three angles within 0.05 degrees.
 pub spec fn is_within_tolerance(pose: Pose, setting: Pose) -> Bool {
-  -4000 <= pose.top - setting.top <= 4000
-    and -4000 <= pose.bottom - setting.bottom <= 4000
-    and -50 <= pose.pan - setting.pan <= 50
+  has_wheels_in_tolerance(pose, setting) and has_head_in_tolerance(pose, setting)
+}
+
+spec fn has_wheels_in_tolerance(pose: Pose, setting: Pose) -> Bool {
+  -4000 <= pose.top - setting.top <= 4000 and -4000 <= pose.bottom - setting.bottom <= 4000
+}
+
+spec fn has_head_in_tolerance(pose: Pose, setting: Pose) -> Bool {
+  -50 <= pose.pan - setting.pan <= 50
     and -50 <= pose.tilt - setting.tilt <= 50
     and -50 <= pose.roll - setting.roll <= 50
+}
+
+// Whether the wheels were within tolerance after each of the last few milliseconds up to `ms`.
+spec fn wheels_were_steady(last_ball: Pose?, setting: Pose, ms: Int, few: Int) -> Bool {
+  few <= ms and every at in ms - few + 1..ms + 1 {
+    has_wheels_in_tolerance(pose_at(last_ball, setting, at), setting)
+  }
+}
+
+spec fn head_was_steady(last_ball: Pose?, setting: Pose, ms: Int, few: Int) -> Bool {
+  few <= ms and every at in ms - few + 1..ms + 1 {
+    has_head_in_tolerance(pose_at(last_ball, setting, at), setting)
+  }
+}
+
+// The part that keeps a ball from leaving this long after the last one, if any does. The wheels and
+// the head need 20 ms within tolerance, and the feeder needs 400 ms between balls.
+pub spec fn holdup_at(last_ball: Pose?, setting: Pose, ms: Int) -> Part? {
+  if not wheels_were_steady(last_ball, setting, ms, 20) { return :wheels }
+  if not head_was_steady(last_ball, setting, ms, 20) { return :head }
+  if last_ball is not none and ms < 400 { :feeder } else { none }
 }
 
 fn wheels_are_close(pose: Pose, target: Pose) -> Bool {
@@ -62,19 +90,26 @@ fn head_is_close(pose: Pose, target: Pose) -> Bool {
     and (pose.roll - target.roll).abs() <= angle_tolerance
 }
 
-// The wheels are still, the head points straight ahead and a ball is ready.
+// The machine at the start of a drill, with a ball ready.
 pub fn Machine.new() -> Machine {
-  pose = Pose { top: 0, bottom: 0, pan: 0, tilt: 0, roll: 0 }
-  Machine { pose, target: pose }
+  Machine { pose: at_rest, target: at_rest, last_ball: proof_only(none) }
 }
 
 // The machine just as a ball leaves at this pose.
 pub fn Machine.after_ball(pose: Pose) -> Machine {
-  Machine { pose, target: pose, passing_ms_left: passing_ms, loading_ms_left: loading_ms }
+  Machine {
+    pose,
+    target: pose,
+    last_ball: proof_only(some(pose)),
+    passing_ms_left: passing_ms,
+    loading_ms_left: loading_ms,
+  }
 }
 
 // Returns a part that isn't ready for the next ball, if there is one.
 pub fn Machine.unready_part(self) -> Part? {
+  claim if result is none { holdup_at(@last_ball, @target, @elapsed_ms) is none }
+
   if @wheels_steady_ms < settling_ms {
     :wheels
   } else if @head_steady_ms < settling_ms {
@@ -88,6 +123,7 @@ pub fn Machine.unready_part(self) -> Part? {
 
 // Runs the machine toward a new setting until it's ready for a ball.
 pub fn Machine.change_to(edit self, setting: Pose) -> Changeover {
+  proved require @elapsed_ms == 0
   claim terminates
   claim @target == setting and @unready_part() is none
 
@@ -104,19 +140,27 @@ pub fn Machine.change_to(edit self, setting: Pose) -> Changeover {
 }
 
 // Keeps a machine that's ready running for a while, which takes it closer still to its target.
-pub fn Machine.hold(edit self, ms: Int) {
+pub fn Machine.hold(edit self, ms: Size) {
   proved require @unready_part() is none
   claim @target == old @target and @unready_part() is none
 
-  for _ in 0..ms {
-    if @pose == @target { break }  // Nothing more can change, however long the pause.
-    @tick()
+  end_ms = @elapsed_ms + ms
+  while @elapsed_ms < end_ms and @pose != @target { @tick() }
+
+  // Once the motors have arrived, only the clock changes, however long the pause.
+  proof if @pose == @target {
+    motion.stays_on_setting(@last_ball, @target, @elapsed_ms, end_ms)
   }
+
+  @elapsed_ms = end_ms
 }
 
 // Sends a ball, and returns the pose that it leaves with.
 pub fn Machine.release(edit self) -> Pose {
   proved require @unready_part() is none
+
+  // The wheels and the head have settled, and the feeder has had time to bring up the ball.
+  proved require holdup_at(@last_ball, @target, @elapsed_ms) is none
   claim result == old @pose and is_within_tolerance(result, old @target)
 
   self = Machine.after_ball(@pose)
@@ -124,43 +168,23 @@ pub fn Machine.release(edit self) -> Pose {
 }
 
 fn Machine.aim(edit self, setting: Pose) {
-  self = Machine { ..self, target: setting, wheels_steady_ms: 0, head_steady_ms: 0 }
+  proved require @elapsed_ms == 0
+
+  @target = setting
 }
 
 fn Machine.tick(edit self) {
+  @elapsed_ms += 1
   if @passing_ms_left > 0 {
     @passing_ms_left -= 1
-    @pose.top -= @pose.top / drag_divisor
-    @pose.bottom -= @pose.bottom / drag_divisor
+    @pose = motion.slowed(@pose)
     return
   }
 
-  @pose = Pose {
-    top: approach(@pose.top, @target.top, wheel_rate),
-    bottom: approach(@pose.bottom, @target.bottom, wheel_rate),
-    pan: approach(@pose.pan, @target.pan, head_rate),
-    tilt: approach(@pose.tilt, @target.tilt, head_rate),
-    roll: approach(@pose.roll, @target.roll, head_rate),
-  }
-
+  @pose = motion.moved(@pose, @target)
   @wheels_steady_ms = count_steady(@wheels_steady_ms, wheels_are_close(@pose, @target))
   @head_steady_ms = count_steady(@head_steady_ms, head_is_close(@pose, @target))
   if @loading_ms_left > 0 { @loading_ms_left -= 1 }
-}
-
-// Moves a motor for a millisecond. The step is rounded up, so that the motor does arrive.
-fn approach(from: Int, to: Int, max_step: Int) -> Int {
-  require max_step > 0
-  claim if from < to {
-    from < result <= to
-  } else if from > to {
-    to <= result < from
-  } else {
-    result == to
-  }
-
-  step = min((to - from).abs().ceil_div(easing_divisor), max_step)
-  if from < to { from + step } else { from - step }
 }
 
 fn count_steady(so_far: SteadyMs, is_close: Bool) -> SteadyMs {

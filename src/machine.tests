@@ -1,3 +1,6 @@
+import ./fixed { degree }
+import ./pose { rpm }
+
 const topspin = Pose { top: 4000 * rpm, bottom: 1000 * rpm, pan: 0, tilt: 10 * degree, roll: 0 }
 const backspin = Pose { ..topspin, top: -500 * rpm, bottom: 3500 * rpm }
 
@@ -70,6 +73,7 @@ test "a long pause is skipped, and ends exactly on the setting" {
   var machine = Machine.new()
   _ = machine.change_to(backspin)
   expect machine.pose != backspin
+  ready_ms = machine.elapsed_ms
   machine.hold(1 << 40)
-  expect machine.pose == backspin
+  expect machine.pose == backspin and machine.elapsed_ms == ready_ms + (1 << 40)
 }

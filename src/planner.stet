@@ -17,7 +17,8 @@ pub data Step { shot: Shot, action: Action }
 data Link { from: Size, changeover: Changeover }
 
 // Where a series of choices leaves the machine. Less waiting wins, and then lower arcs.
-data Route { machine: Machine, wait_ms: Int, height: Int }
+type Route { machine: Machine, wait_ms: Int, height: Int }
+  claim @machine.elapsed_ms == 0
 
 fn Route.cost(self) -> (Int, Int) { (@wait_ms, @height) }
 

@@ -57,6 +57,8 @@ pub fn run(steps: [Step]) -> List<Entry> {
 // The change starts as soon as the last ball has left. This one leaves when its interval is up or
 // the machine is ready, whichever is later.
 fn throw_ball(edit machine: Machine, setting: Pose, interval_ms: u32) -> Throw {
+  proved require machine.elapsed_ms == 0
+
   changeover = machine.change_to(setting)
   if changeover.ms < interval_ms { machine.hold(interval_ms - changeover.ms) }
   pose = machine.release()

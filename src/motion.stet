@@ -1,0 +1,88 @@
+// How the motors move in a millisecond, and where that has taken them at any time between two
+// balls.
+
+import ./fixed { degree }
+import ./pose { Pose, rpm }
+
+// The most that a wheel's speed or one of the head's angles can change in a millisecond.
+const wheel_rate = 5 * rpm
+const head_rate = 120 * degree / 1000
+
+// Near its target a motor eases in, and closes only this share of the gap each millisecond.
+const easing_divisor = 32
+
+// A ball that's passing between the wheels takes this share of their speed each millisecond.
+const drag_divisor = 256
+
+// The wheels are still, and the head points straight ahead.
+pub const at_rest = Pose { top: 0, bottom: 0, pan: 0, tilt: 0, roll: 0 }
+
+// The pose this long after the last ball left, or after the start if there was none. A ball takes
+// 20 ms to pass, and then the motors move toward the next setting.
+pub spec fn pose_at(last_ball: Pose?, setting: Pose, ms: Int) -> Pose {
+  if ms <= 0 { return last_ball else at_rest }
+  before = pose_at(last_ball, setting, ms - 1)
+  if last_ball is not none and ms <= 20 { slowed(before) } else { moved(before, setting) }
+}
+
+pub proof fn stays_on_setting(last_ball: Pose?, setting: Pose, from: Int, to: Int) {
+  require from >= 20, pose_at(last_ball, setting, from) == setting
+  claim every ms in from..to + 1 { pose_at(last_ball, setting, ms) == setting }
+  decreases max(to - from, 0)
+
+  if to > from { stays_on_setting(last_ball, setting, from, to - 1) }
+}
+
+// Returns the pose after a millisecond of a ball's passing.
+pub fn slowed(pose: Pose) -> Pose {
+  claim result == Pose { ..pose, top: result.top, bottom: result.bottom }
+  claim result.top.abs() == pose.top.abs() - pose.top.abs() / 256
+    and result.top.sign() == pose.top.sign()
+  claim result.bottom.abs() == pose.bottom.abs() - pose.bottom.abs() / 256
+    and result.bottom.sign() == pose.bottom.sign()
+
+  Pose {
+    ..pose,
+    top: pose.top - pose.top / drag_divisor,
+    bottom: pose.bottom - pose.bottom / drag_divisor,
+  }
+}
+
+// Returns the pose after a millisecond of running toward a target.
+pub fn moved(pose: Pose, target: Pose) -> Pose {
+  // No wheel changes by more than 5000 rpm a second, and no angle by more than 120 degrees.
+  claim closes_in(pose.top, result.top, target.top, 5000)
+    and closes_in(pose.bottom, result.bottom, target.bottom, 5000)
+    and closes_in(pose.pan, result.pan, target.pan, 120)
+    and closes_in(pose.tilt, result.tilt, target.tilt, 120)
+    and closes_in(pose.roll, result.roll, target.roll, 120)
+
+  Pose {
+    top: approach(pose.top, target.top, wheel_rate),
+    bottom: approach(pose.bottom, target.bottom, wheel_rate),
+    pan: approach(pose.pan, target.pan, head_rate),
+    tilt: approach(pose.tilt, target.tilt, head_rate),
+    roll: approach(pose.roll, target.roll, head_rate),
+  }
+}
+
+// Whether a motor got nearer its target or stayed on it, with no overshoot and no larger a step.
+spec fn closes_in(before: Int, after: Int, target: Int, max_step: Int) -> Bool {
+  (after - before).abs() <= max_step
+    and if before < target {
+      before < after <= target
+    } else if before > target {
+      target <= after < before
+    } else {
+      after == target
+    }
+}
+
+// Moves a motor for a millisecond. The step is rounded up, so that the motor does arrive.
+fn approach(from: Int, to: Int, max_step: Int) -> Int {
+  require max_step > 0
+  claim closes_in(from, result, to, max_step)
+
+  step = min((to - from).abs().ceil_div(easing_divisor), max_step)
+  if from < to { from + step } else { from - step }
+}
