@@ -43,6 +43,14 @@ pub type Machine {
   claim if @wheels_steady_ms > 0 { wheels_are_close(@pose, @target) and @passing_ms_left == 0 }
   claim if @head_steady_ms > 0 { head_is_close(@pose, @target) and @passing_ms_left == 0 }
 
+  // Neither count falls short, once the last ball has passed.
+  claim @wheels_steady_ms == 20
+    or (@last_ball is not none and @elapsed_ms - @wheels_steady_ms <= 20)
+    or not wheels_were_steady(@last_ball, @target, @elapsed_ms, @wheels_steady_ms + 1)
+  claim @head_steady_ms == 20
+    or (@last_ball is not none and @elapsed_ms - @head_steady_ms <= 20)
+    or not head_was_steady(@last_ball, @target, @elapsed_ms, @head_steady_ms + 1)
+
 // Whether both wheels are within 4 rpm of a setting, and all three angles within 0.05 degrees.
 pub spec fn is_within_tolerance(pose: Pose, setting: Pose) -> Bool {
   has_wheels_in_tolerance(pose, setting) and has_head_in_tolerance(pose, setting)
@@ -79,6 +87,14 @@ pub spec fn holdup_at(last_ball: Pose?, setting: Pose, ms: Int) -> Part? {
   if last_ball is not none and ms < 400 { :feeder } else { none }
 }
 
+// Whether the machine is first ready this long after the last ball, and this part kept it till
+// then.
+pub spec fn is_first_ready(last_ball: Pose?, setting: Pose, ms: Int, slowest: Part) -> Bool {
+  holdup_at(last_ball, setting, ms) is none
+    and holdup_at(last_ball, setting, ms - 1) == slowest
+    and every earlier in 0..ms { holdup_at(last_ball, setting, earlier) is not none }
+}
+
 fn wheels_are_close(pose: Pose, target: Pose) -> Bool {
   (pose.top - target.top).abs() <= wheel_tolerance
     and (pose.bottom - target.bottom).abs() <= wheel_tolerance
@@ -108,7 +124,12 @@ pub fn Machine.after_ball(pose: Pose) -> Machine {
 
 // Returns a part that isn't ready for the next ball, if there is one.
 pub fn Machine.unready_part(self) -> Part? {
-  claim if result is none { holdup_at(@last_ball, @target, @elapsed_ms) is none }
+  claim (result is none) == (holdup_at(@last_ball, @target, @elapsed_ms) is none)
+
+  // It may name the wrong part just after a ball has passed, when no wait can end.
+  claim if @last_ball is none or @elapsed_ms >= 40 {
+    result == holdup_at(@last_ball, @target, @elapsed_ms)
+  }
 
   if @wheels_steady_ms < settling_ms {
     :wheels
@@ -126,11 +147,18 @@ pub fn Machine.change_to(edit self, setting: Pose) -> Changeover {
   proved require @elapsed_ms == 0
   claim terminates
   claim @target == setting and @unready_part() is none
+  claim @last_ball == old @last_ball and @elapsed_ms == result.ms
+  claim is_first_ready(@last_ball, setting, result.ms, result.slowest)
 
   @aim(setting)
   var changeover = Changeover { ms: 0, slowest: :wheels }
   while @unready_part() is some(part) {
     decreases (@passing_ms_left, @work_left())
+    invariant @last_ball == old @last_ball and @target == setting and changeover.ms == @elapsed_ms
+    invariant every ms in 0..@elapsed_ms { holdup_at(@last_ball, setting, ms) is not none }
+    invariant if @elapsed_ms > if @last_ball is none { 0 } else { 40 } {
+      holdup_at(@last_ball, setting, @elapsed_ms - 1) == changeover.slowest
+    }
 
     @tick()
     changeover = Changeover { ms: changeover.ms + 1, slowest: part }
@@ -142,7 +170,9 @@ pub fn Machine.change_to(edit self, setting: Pose) -> Changeover {
 // Keeps a machine that's ready running for a while, which takes it closer still to its target.
 pub fn Machine.hold(edit self, ms: Size) {
   proved require @unready_part() is none
+  claim terminates
   claim @target == old @target and @unready_part() is none
+  claim @last_ball == old @last_ball and @elapsed_ms == old @elapsed_ms + ms
 
   end_ms = @elapsed_ms + ms
   while @elapsed_ms < end_ms and @pose != @target { @tick() }
@@ -162,6 +192,7 @@ pub fn Machine.release(edit self) -> Pose {
   // The wheels and the head have settled, and the feeder has had time to bring up the ball.
   proved require holdup_at(@last_ball, @target, @elapsed_ms) is none
   claim result == old @pose and is_within_tolerance(result, old @target)
+  claim @last_ball == result and @elapsed_ms == 0
 
   self = Machine.after_ball(@pose)
   @pose
