@@ -118,8 +118,16 @@ fn Ball.crossing(self) -> Crossing {
 
 pub fn Flight.clears_net(self) -> Bool { @crossing is some(crossing) and not crossing.hits_net }
 
-// Whether the ball clears the net, and lands on the player's half.
+// Whether the ball clears the net, and lands on the player's half of a standard table.
+pub spec fn is_in_play(flown: Flight) -> Bool {
+  (flown.crossing is some(crossing) and not crossing.hits_net)
+    and -762_000 <= flown.across <= 762_000
+    and 0 <= flown.depth <= 1_370_000
+}
+
 pub fn Flight.is_good(self) -> Bool {
+  claim result == is_in_play(self)
+
   @clears_net()
     and @across.abs() <= court.half_width_mm * millimeter
     and 0 <= @depth <= court.half_length_mm * millimeter

@@ -3,7 +3,7 @@
 import ./court { Spot }
 import ./drill { Spin }
 import ./fixed { degree }
-import ./flight { Flight, fly, millimeter }
+import ./flight { Flight, fly, is_in_play, millimeter }
 import ./guesses { Arc }
 import ./pose { Pose, angle_tolerance, rpm, wheel_tolerance }
 import ./search { Goal, Twist }
@@ -19,8 +19,8 @@ pub table Obstacle | message: Str {
 // The settings are in order from the lowest arc to the highest.
 pub type Solution = found(List<Setting>) | not_found(Obstacle)
 
-// Whether the machine can take this pose, and it gives the ball this spin and lands it within a
-// millimeter of the spot each way.
+// Whether the machine can take this pose, and it gives the ball this spin and lands it on the table
+// within a millimeter of the spot each way.
 pub spec fn delivers(pose: Pose, spot: Spot, spin: Spin) -> Bool {
   flown = fly(pose.launch())
   direction = if spin.kind.is_backward { -1 } else { 1 }
@@ -30,14 +30,33 @@ pub spec fn delivers(pose: Pose, spot: Spot, spin: Spin) -> Bool {
     and -20 * degree <= pose.tilt <= 55 * degree
     and pose.top - pose.bottom == direction * spin.turns_per_second * 80 * rpm
     and pose.roll == spin.kind.roll_degrees * degree
-    and (flown.crossing is some(crossing) and not crossing.hits_net)
+    and is_in_play(flown)
     and -1000 <= flown.across - spot.across_mm * 1000 <= 1000
     and -1000 <= flown.depth - spot.depth_mm * 1000 <= 1000
+}
+
+// Whether a ball lands a millimeter inside the table's edges, even after adding up how far the
+// tolerance of each wheel and each angle would move it.
+spec fn keeps_margin(pose: Pose) -> Bool {
+  flown = fly(pose.launch())
+  nudged = [
+    fly(Pose { ..pose, top: pose.top + 4000 }.launch()),
+    fly(Pose { ..pose, bottom: pose.bottom + 4000 }.launch()),
+    fly(Pose { ..pose, pan: pose.pan + 50 }.launch()),
+    fly(Pose { ..pose, tilt: pose.tilt + 50 }.launch()),
+    fly(Pose { ..pose, roll: pose.roll + 50 }.launch()),
+  ]
+  flown.across.abs() + nudged.sum(other => (other.across - flown.across).abs()) <= 761_000
+    and flown.depth + nudged.sum(other => (other.depth - flown.depth).abs()) <= 1_369_000
 }
 
 pub fn solve(spot: Spot, spin: Spin) -> Solution {
   claim if result is :found(settings) {
     settings.size > 0 and every setting in settings { delivers(setting.pose, spot, spin) }
+  }
+
+  claim if result is :found(settings) {
+    every setting in settings { keeps_margin(setting.pose) }
   }
 
   var settings = List<Setting>(), obstacle = Obstacle.out_of_reach
@@ -55,7 +74,7 @@ pub fn solve(spot: Spot, spin: Spin) -> Solution {
 }
 
 fn solve_arc(spot: Spot, spin: Spin, arc: Arc) -> Pose {
-  claim if succeeds { delivers(result, spot, spin) }
+  claim if succeeds { delivers(result, spot, spin) and keeps_margin(result) }
 
   goal = goal_for(spot, spin, arc) else fail Obstacle.too_much_spin
   attempt = search.refine(goal, guesses.first_guess(goal, arc))
@@ -99,5 +118,5 @@ fn has_margin(setting: Pose, flown: Flight) -> Bool {
     deepest += (nudged.depth - flown.depth).abs()
   }
 
-  Flight { ..flown, across: widest, depth: deepest }.is_good()
+  flown.is_good() and Flight { ..flown, across: widest, depth: deepest }.is_good()
 }
