@@ -18,6 +18,7 @@
 - The machine starts at rest, so the first ball waits if its interval is too short for the wheels to spin up.
 - A skipped shot takes no time. The next shot's interval counts from the last ball that was thrown.
 - A wait is blamed on the part that was ready last. In a tie, the wheels come before the head, and the head before the feeder.
+- "Close to my spot" means within 10 mm across and 25 mm in depth. A ball that has settled but would still miss is held until it wouldn't. That shows as a wait for the wheels, or for the head if the wheels are exactly on their setting, and the plan doesn't forecast it.
 - The arcs clear the net by 70, 160 and 250 mm, and no others are tried. So a shot with no setting may still be possible as a high lob.
 - Any saving in the total wait, however small, is worth a higher arc. Among plans that wait equally, the one with the lowest arcs in total wins.
 - A spot on the table has no setting if it's within about 110 mm of the net, or so near an edge (up to about 17 mm) that the tolerances could make the ball miss.

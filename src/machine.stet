@@ -142,6 +142,17 @@ pub fn Machine.unready_part(self) -> Part? {
   }
 }
 
+// Returns a part that isn't yet exactly on its setting, if there is one.
+pub fn Machine.moving_part(self) -> Part? {
+  if @pose.top != @target.top or @pose.bottom != @target.bottom {
+    :wheels
+  } else if @pose != @target {
+    :head
+  } else {
+    none
+  }
+}
+
 // Runs the machine toward a new setting until it's ready for a ball.
 pub fn Machine.change_to(edit self, setting: Pose) -> Changeover {
   proved require @elapsed_ms == 0
@@ -173,9 +184,16 @@ pub fn Machine.hold(edit self, ms: Size) {
   claim terminates
   claim @target == old @target and @unready_part() is none
   claim @last_ball == old @last_ball and @elapsed_ms == old @elapsed_ms + ms
+  claim ms == 0 or @pose == @target or @gaps() < (old self).gaps()
 
   end_ms = @elapsed_ms + ms
-  while @elapsed_ms < end_ms and @pose != @target { @tick() }
+  while @elapsed_ms < end_ms and @pose != @target {
+    invariant @target == old @target
+      and (@elapsed_ms == old @elapsed_ms or @gaps() < (old self).gaps())
+    invariant @gaps() <= (old self).gaps()
+
+    @tick()
+  }
 
   // Once the motors have arrived, only the clock changes, however long the pause.
   proof if @pose == @target {
@@ -222,12 +240,16 @@ fn count_steady(so_far: SteadyMs, is_close: Bool) -> SteadyMs {
   if is_close { min(so_far + 1, settling_ms) } else { 0 }
 }
 
-// Once the ball has passed, this shrinks every millisecond until the machine is ready.
-spec fn Machine.work_left(self) -> Int {
-  gaps = (@pose.top - @target.top).abs()
+// How far the motors are from their target, in all.
+pub spec fn Machine.gaps(self) -> Int {
+  (@pose.top - @target.top).abs()
     + (@pose.bottom - @target.bottom).abs()
     + (@pose.pan - @target.pan).abs()
     + (@pose.tilt - @target.tilt).abs()
     + (@pose.roll - @target.roll).abs()
-  gaps + 2 * settling_ms - @wheels_steady_ms - @head_steady_ms + @loading_ms_left
+}
+
+// Once the ball has passed, this shrinks every millisecond until the machine is ready.
+spec fn Machine.work_left(self) -> Int {
+  @gaps() + 2 * settling_ms - @wheels_steady_ms - @head_steady_ms + @loading_ms_left
 }

@@ -141,7 +141,7 @@ fn note(throw: Throw) -> Text {
     notes.push("waited {seconds(throw.wait_ms)} s for the {throw.slowest.name}")
   }
 
-  // The solver's margin should rule this out, but that isn't proved.
+  // A session is proved never to throw such a ball, but the report doesn't rely on that.
   if not throw.flight.is_good() { notes.push("hit the net or missed the table") }
   notes.join(", and ")
 }

@@ -1,12 +1,17 @@
 // Runs a planned drill on the simulated machine.
 
+import ./court { Spot }
 import ./drill { Shot }
-import ./flight { Flight, fly }
-import ./machine { Machine, Part, holdup_at, is_first_ready, is_within_tolerance }
+import ./flight { Flight, fly, is_in_play, millimeter }
+import ./machine { Machine, Part, holdup_at, is_within_tolerance }
 import ./motion { pose_at }
 import ./planner { Step }
 import ./pose { Pose }
 import ./solver { Obstacle }
+
+// A ball isn't let go while it would land farther than this from its spot.
+const max_across_error = 10 * millimeter
+const max_depth_error = 25 * millimeter
 
 // The pose is the one that the machine really had, which may be a little off its setting.
 pub data Throw { pose: Pose, flight: Flight, wait_ms: Int, slowest: Part }
@@ -20,22 +25,49 @@ pub data Entry { shot: Shot, at_ms: Int, outcome: Outcome }
 spec fn carries_out(entry: Entry, step: Step, start_ms: Int, last_ball: Pose?) -> Bool {
   entry.shot == step.shot and match step.action {
     :throw(setting, _) => entry.outcome is :thrown(throw)
-      and is_true_throw(throw, last_ball, setting.pose, step.shot.interval_ms)
+      and is_true_throw(throw, last_ball, setting.pose, step.shot)
       and entry.at_ms == start_ms + step.shot.interval_ms + throw.wait_ms
     :skip(obstacle) => entry.outcome == :skipped(obstacle) and entry.at_ms == start_ms
   }
 }
 
 // Whether a machine that ran for just the interval and the wait had settled, and threw this ball.
-// A ball only waits until the machine is first ready.
-spec fn is_true_throw(throw: Throw, last_ball: Pose?, setting: Pose, interval_ms: Int) -> Bool {
-  ms = interval_ms + throw.wait_ms
+spec fn is_true_throw(throw: Throw, last_ball: Pose?, setting: Pose, shot: Shot) -> Bool {
+  opaque
+
+  ms = shot.interval_ms + throw.wait_ms
   throw.wait_ms >= 0
     and throw.pose == pose_at(last_ball, setting, ms)
     and throw.flight == fly(throw.pose.launch())
     and is_within_tolerance(throw.pose, setting)
     and holdup_at(last_ball, setting, ms) is none
-    and if throw.wait_ms > 0 { is_first_ready(last_ball, setting, ms, throw.slowest) }
+    and if throw.wait_ms > 0 { had_to_wait(last_ball, setting, shot, ms, throw.slowest) }
+}
+
+// Whether a ball couldn't have left any sooner after its interval, and this part was the last
+// reason.
+spec fn had_to_wait(last_ball: Pose?, setting: Pose, shot: Shot, ms: Int, slowest: Part) -> Bool {
+  (every earlier in Int(shot.interval_ms)..ms {
+    holdup_at(last_ball, setting, earlier) is not none
+      or would_miss(pose_at(last_ball, setting, earlier), shot.spot)
+  })
+    and slowest
+      == (holdup_at(last_ball, setting, ms - 1)
+        else off_setting(pose_at(last_ball, setting, ms - 1), setting))
+}
+
+spec fn off_setting(pose: Pose, setting: Pose) -> Part {
+  if pose.top == setting.top and pose.bottom == setting.bottom { :head } else { :wheels }
+}
+
+spec fn would_miss(pose: Pose, spot: Spot) -> Bool { not lands_near(fly(pose.launch()), spot) }
+
+// Whether a ball clears the net and lands on the table, within 10 mm across and 25 mm in depth of
+// its spot.
+pub spec fn lands_near(flown: Flight, spot: Spot) -> Bool {
+  is_in_play(flown)
+    and -10_000 <= flown.across - spot.across_mm * 1000 <= 10_000
+    and -25_000 <= flown.depth - spot.depth_mm * 1000 <= 25_000
 }
 
 // The pose of the last ball that was thrown.
@@ -53,19 +85,33 @@ spec fn end_ms(entries: [Entry], count: Int) -> Int {
 }
 
 pub fn run(steps: [Step]) -> List<Entry> {
+  proved require every step in steps {
+    if step.action is :throw(setting, _) {
+      solver.delivers(setting.pose, step.shot.spot, step.shot.spin)
+    }
+  }
+
   claim result.size == steps.size
   claim every i, entry in result {
     carries_out(entry, steps[i], end_ms(result, i), last_ball_in(result[..i]))
+  }
+
+  // Every ball lands near its spot, from the pose that it really leaves with.
+  claim every entry in result {
+    if entry.outcome is :thrown(throw) { lands_near(throw.flight, entry.shot.spot) }
   }
 
   var machine = Machine.new(), clock_ms = 0, entries = List<Entry>()
   for done, step in steps {
     invariant entries.size == done and clock_ms == end_ms(entries, done)
     invariant machine.elapsed_ms == 0 and machine.last_ball == last_ball_in(entries)
+    invariant every i, entry in entries {
+      carries_out(entry, steps[i], end_ms(entries, i), last_ball_in(entries[..i]))
+    }
 
     outcome: Outcome = match step.action {
       :throw(setting, _) => {
-        throw = throw_ball(edit machine, setting.pose, step.shot.interval_ms)
+        throw = throw_ball(edit machine, setting.pose, step.shot)
         clock_ms += step.shot.interval_ms + throw.wait_ms
         :thrown(throw)
       }
@@ -80,18 +126,41 @@ pub fn run(steps: [Step]) -> List<Entry> {
 
 // The change starts as soon as the last ball has left. This one leaves when its interval is up or
 // the machine is ready, whichever is later.
-fn throw_ball(edit machine: Machine, setting: Pose, interval_ms: u32) -> Throw {
+fn throw_ball(edit machine: Machine, setting: Pose, shot: Shot) -> Throw {
   proved require machine.elapsed_ms == 0
-  claim is_true_throw(result, old machine.last_ball, setting, interval_ms)
+  claim is_true_throw(result, old machine.last_ball, setting, shot)
+  claim result.pose == setting or lands_near(result.flight, shot.spot)
   claim machine.last_ball == result.pose and machine.elapsed_ms == 0
 
   changeover = machine.change_to(setting)
-  if changeover.ms < interval_ms { machine.hold(interval_ms - changeover.ms) }
-  pose = machine.release()
-  Throw {
-    pose,
-    flight: fly(pose.launch()),
-    wait_ms: changeover.wait_ms(interval_ms),
-    slowest: changeover.slowest,
+  if changeover.ms < shot.interval_ms { machine.hold(shot.interval_ms - changeover.ms) }
+
+  // The solver's margin is an estimate, so the ball is flown from the real pose before it's let go.
+  // One that would miss waits for the motors to get nearer its setting, which is known to be good.
+  var flight = fly(machine.pose.launch()), slowest = changeover.slowest
+  while not is_close_enough(flight, shot.spot) and machine.moving_part() is some(part) {
+    decreases machine.gaps()
+    invariant machine.last_ball == old machine.last_ball and machine.target == setting
+    invariant machine.unready_part() is none and machine.elapsed_ms >= shot.interval_ms
+    invariant flight == fly(machine.pose.launch())
+    invariant if machine.elapsed_ms > shot.interval_ms {
+      had_to_wait(machine.last_ball, setting, shot, machine.elapsed_ms, slowest)
+    }
+
+    prove would_miss(pose_at(machine.last_ball, setting, machine.elapsed_ms), shot.spot)
+    machine.hold(1)
+    flight = fly(machine.pose.launch())
+    slowest = part
   }
+
+  wait_ms = machine.elapsed_ms - shot.interval_ms
+  Throw { pose: machine.release(), flight, wait_ms, slowest }
+}
+
+fn is_close_enough(flight: Flight, spot: Spot) -> Bool {
+  claim result == lands_near(flight, spot)
+
+  flight.is_good()
+    and (flight.across - spot.across_mm * millimeter).abs() <= max_across_error
+    and (flight.depth - spot.depth_mm * millimeter).abs() <= max_depth_error
 }

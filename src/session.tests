@@ -1,6 +1,7 @@
 import random
-import ./court { Spot }
 import ./drill { Spin, SpinKind }
+import ./guesses
+import ./search
 
 fn entries_for(text: Str) -> List<Entry> { run(planner.plan(drill.parse(text))) }
 
@@ -53,4 +54,25 @@ test "in a hurried drill, every ball is good and waits as the plan forecast" (se
     // The last ball may have left up to a tolerance off its setting, which is a millisecond's move.
     expect (throw.wait_ms - forecast.wait_ms(entry.shot.interval_ms)).abs() <= 1
   }
+}
+
+test "a ball that would miss from within tolerance waits until it won't" {
+  // The solver would refuse this setting, which is a millimeter from the end of the table.
+  shot = drill.parse("0 1369 none 0")[0]
+  goal = search.Goal { across: 0, depth: 1_369_000, clearance: 70_000, twist: 0, roll: 0 }
+  setting = goal.pose(search.refine(goal, guesses.first_guess(goal, :low)).aim)
+
+  // The last ball was much faster or much higher, so this one is still long when it has settled.
+  (last_ball, part) = each(
+    (Pose { ..setting, top: 6_900_000, bottom: 6_900_000 }, Part.wheels),
+    (Pose { ..setting, tilt: 55_000 }, Part.head),
+  )
+  var settled = Machine.after_ball(last_ball)
+  settled_ms = settled.change_to(setting).ms
+  expect fly(settled.pose.launch()).depth > 1_370_000
+
+  var machine = Machine.after_ball(last_ball)
+  throw = throw_ball(edit machine, setting, shot)
+  expect throw.flight.is_good() and throw.pose != setting
+  expect throw.wait_ms > settled_ms and throw.slowest == part
 }
