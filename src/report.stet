@@ -1,6 +1,5 @@
 // Writes a plan and a finished drill as tables for the coach.
 
-import unicode { Align }
 import ./drill { Seconds, Shot }
 import ./fixed { Vector, degree }
 import ./flight { meter, millimeter }
@@ -10,6 +9,7 @@ import ./pose { rpm }
 import ./session { Entry, Throw }
 import ./solver { Obstacle, Setting }
 import ./table_map
+import ./text_table { Align, fits_on_a_line }
 
 type Hundredths = Decimal(2)
 
@@ -21,14 +21,18 @@ fn two_places(value: Int, unit: Int) -> Text { "{Hundredths.units(rounded(value,
 
 fn seconds(ms: Int) -> Text { "{Seconds.units(ms)}" }
 
-data Column { title: Text, unit: Text = "", align: Align = :right }
+type Heading = Text where not it.has('\n')
+
+data Column { title: Heading, unit: Heading = "", align: Align = :right }
 
 fn table_text(columns: [Column], rows: List<List<Text>>) -> Text {
+  proved require every row in rows { fits_on_a_line(row) }
+
   heading: List<List<Text>> = [
     columns.map(column => column.title),
     columns.map(column => column.unit),
   ]
-  unicode.format_table(heading + rows, columns.map(column => column.align))
+  text_table.format(heading + rows, columns.map(column => column.align))
 }
 
 const plan_columns: List<Column> = [
@@ -66,6 +70,8 @@ fn warning(number: Int, obstacle: Obstacle) -> Text {
 }
 
 fn plan_row(number: Int, step: Step) -> List<Text> {
+  claim fits_on_a_line(result)
+
   shot = step.shot
   asked: List<Text> = [
     "{number}",
@@ -113,6 +119,8 @@ pub fn drill_text(entries: [Entry]) -> Text {
 }
 
 fn drill_row(number: Int, entry: Entry) -> List<Text> {
+  claim fits_on_a_line(result)
+
   match entry.outcome {
     :thrown(throw) => [
       "{number}",
