@@ -2,18 +2,22 @@
 
 import ./drill { Seconds, Shot }
 import ./fixed { Vector, degree }
-import ./flight { meter, millimeter }
+import ./flight { is_in_play, meter, millimeter }
 import ./machine { Changeover }
 import ./planner { Step }
 import ./pose { rpm }
 import ./session { Entry, Throw }
 import ./solver { Obstacle, Setting }
 import ./table_map
-import ./text_table { Align, fits_on_a_line }
+import ./text_table { Align, fits_on_a_line, shows }
 
 type Hundredths = Decimal(2)
 
-fn rounded(value: Int, unit: Int) -> Int { value.sign() * ((value.abs() + unit / 2) / unit) }
+fn rounded(value: Int, unit: Int) -> Int {
+  claim if unit > 0 { 2 * (result * unit - value).abs() <= unit }
+
+  value.sign() * ((value.abs() + unit / 2) / unit)
+}
 
 fn whole(value: Int, unit: Int) -> Text { "{rounded(value, unit)}" }
 
@@ -25,15 +29,31 @@ type Heading = Text where not it.has('\n')
 
 data Column { title: Heading, unit: Heading = "", align: Align = :right }
 
-fn table_text(columns: [Column], rows: List<List<Text>>) -> Text {
-  proved require every row in rows { fits_on_a_line(row) }
+// A table's rows begin after its title, a blank line and two lines of headings.
+const first_row = 4
+
+// Returns a table under its title, and then any more text after a blank line.
+fn section(title: Str, columns: [Column], rows: List<List<Text>>, more: Str) -> Text {
+  proved require not title.has('\n') and every row in rows { fits_on_a_line(row) }
+  claim ends_rows_at(result, first_row + rows.size)
+  claim every i, row in rows { shows(result.parts('\n')[first_row + i], row) }
+  claim result.ends_with(more)
 
   heading: List<List<Text>> = [
     columns.map(column => column.title),
     columns.map(column => column.unit),
   ]
-  text_table.format(heading + rows, columns.map(column => column.align))
+  table = text_table.format(heading + rows, columns.map(column => column.align))
+  below: Text = if more.is_empty() { "" } else { "\n{more}" }
+  proof text_table.lines_join(table, below)
+  proof parts_join([], '\n', more)
+  proof parts_join([], '\n', table + below)
+  proof parts_join(title, '\n', "\n" + table + below)
+  "{title}\n\n{table}{below}"
 }
+
+// Whether this line of a text is blank, so that no further row follows.
+spec fn ends_rows_at(text: [u8], line: Int) -> Bool { text.parts('\n').get(line) == "" }
 
 const plan_columns: List<Column> = [
   Column { title: "shot" },
@@ -51,26 +71,39 @@ const plan_columns: List<Column> = [
 ]
 
 pub fn plan_text(steps: [Step]) -> Text {
+  // Each step has one row, in order.
+  claim ends_rows_at(result, first_row + steps.size)
+  claim every i, step in steps {
+    shows(result.parts('\n')[first_row + i], plan_row(i + 1, step))
+  }
+
   claim every i, step in steps {
     if step.action is :skip(obstacle) { result.contains(warning(i + 1, obstacle)) }
   }
 
   rows = List.filled_by(steps.size, i => plan_row(i + 1, steps[i]))
-  var text = "Plan for {steps.size.with_noun("shot")}\n\n{table_text(plan_columns, rows)}"
-  if steps.any(step => step.action is :skip(_)) { text.add("\n") }
+  var warnings = ""
   for i, step in steps {
-    if step.action is :skip(obstacle) { text.add(warning(i + 1, obstacle)) }
+    if step.action is :skip(obstacle) { warnings.add(warning(i + 1, obstacle)) }
   }
 
-  text
+  section("Plan for {steps.size.with_noun("shot")}", plan_columns, rows, warnings)
 }
 
 fn warning(number: Int, obstacle: Obstacle) -> Text {
+  claim result == "No setting for shot " + signed_decimal(number) + ": " + obstacle.message + ".\n"
+
   "No setting for shot {number}: {obstacle.message}.\n"
 }
 
 fn plan_row(number: Int, step: Step) -> List<Text> {
   claim fits_on_a_line(result)
+
+  // It begins with the shot as it was asked for, and only has a setting if it will be thrown.
+  claim result.size == if step.action is :skip(_) { 5 } else { 12 }
+  claim result[0] == signed_decimal(number)
+    and result[1] == signed_decimal(step.shot.spot.across_mm)
+    and result[2] == signed_decimal(step.shot.spot.depth_mm)
 
   shot = step.shot
   asked: List<Text> = [
@@ -110,16 +143,32 @@ const drill_columns: List<Column> = [
 ]
 
 pub fn drill_text(entries: [Entry]) -> Text {
+  // Each entry has one row, in order.
+  claim ends_rows_at(result, first_row + entries.size)
+  claim every i, entry in entries {
+    shows(result.parts('\n')[first_row + i], drill_row(i + 1, entry))
+  }
+
   rows = List.filled_by(entries.size, i => drill_row(i + 1, entries[i]))
   flights = entries.filter_map(entry => {
     if entry.outcome is :thrown(throw) { some(throw.flight) } else { none }
   })
 
-  "Drill\n\n{table_text(drill_columns, rows)}\n{table_map.draw(flights)}\n{summary(entries)}"
+  section("Drill", drill_columns, rows, "{table_map.draw(flights)}\n{summary(entries)}")
 }
 
 fn drill_row(number: Int, entry: Entry) -> List<Text> {
   claim fits_on_a_line(result)
+
+  // It has the shot's number, and then its time, its landing and any wait, or says it was skipped.
+  claim result.size == 7 and result[0] == signed_decimal(number)
+  claim match entry.outcome {
+    :thrown(throw) => result[1] == fixed_point_text(entry.at_ms, 3)
+      and is_nearest_mm(result[3], throw.flight.across)
+      and is_nearest_mm(result[4], throw.flight.depth)
+      and if is_in_play(throw.flight) { result[6] == wait_note(throw) }
+    :skipped(_) => result[6] == "skipped, as it has no setting"
+  }
 
   match entry.outcome {
     :thrown(throw) => [
@@ -133,6 +182,15 @@ fn drill_row(number: Int, entry: Entry) -> List<Text> {
     ]
     :skipped(_) => ["{number}", "-", "-", "-", "-", "-", "skipped, as it has no setting"]
   }
+}
+
+spec fn is_nearest_mm(cell: [u8], micrometers: Int) -> Bool {
+  parsed_int(cell) is some(mm) and -500 <= mm * 1000 - micrometers <= 500
+}
+
+spec fn wait_note(throw: Throw) -> [u8] {
+  if throw.wait_ms <= 0 { return "" }
+  "waited " + fixed_point_text(throw.wait_ms, 3) + " s for the " + throw.slowest.name
 }
 
 fn distance_from_spot(throw: Throw, shot: Shot) -> Int {
