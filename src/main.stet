@@ -6,12 +6,16 @@ import cli
 import io
 import system
 import ./drill { Shot }
+import ./machine
 import ./planner { Step }
 import ./report
 import ./session
 
 // A drill never starts until its plan, which names each shot that has no setting, has been written.
 claim before session.run(steps) { print_plan(steps) returned _ }
+
+// There's no other way to throw a ball.
+claim never uses machine.Machine.release except [session.run]
 
 // Plans a table tennis drill, and runs it on a simulated ball machine.
 data Options {
@@ -25,6 +29,10 @@ Options is cli.Cli { file as "FILE" }
 type Failure = bad_input(Text) | write_failed(Text)
 
 fn read_drill(file: cli.File?) -> List<Shot> {
+  claim if succeeds {
+    any io.Reader.read_all(_, _) returned input { drill.lists_shots(input, result) }
+  }
+
   input = io.reader_or_stdin(file?.path()).read_all() catch e { fail Failure.bad_input("{e}") }
   shots = drill.parse(input) catch bad {
     fail Failure.bad_input("line {bad.number}: {bad.mistake.message}")
@@ -35,6 +43,8 @@ fn read_drill(file: cli.File?) -> List<Shot> {
 }
 
 fn print(text: Str) {
+  claim if succeeds { io.printed() == text.bytes }
+
   io.write_stdout(text) catch e { fail Failure.write_failed("the output is incomplete: {e}") }
 }
 
@@ -44,7 +54,35 @@ fn print_plan(steps: [Step]) {
   print(report.plan_text(steps))
 }
 
+// Whether the output is just this plan, followed by the record of running it if that was wanted.
+spec fn has_printed(steps: [Step], is_plan_only: Bool) -> Bool {
+  plan = report.plan_text(steps).bytes
+  if is_plan_only {
+    io.printed() == plan
+  } else {
+    any session.run(ran) returned entries {
+      ran == steps and io.printed() == plan + "\n" + report.drill_text(entries).bytes
+    }
+  }
+}
+
 fn run(options: Options) -> u8 {
+  // There's one plan, which is for the drill that was read, and it's run once at most.
+  claim before planner.plan(shots) {
+    any read_drill(_) returned drill_shots { drill_shots == shots }
+  }
+
+  claim planner.plan.calls.size <= 1
+  claim session.run.calls.size <= if options.plan { 0 } else { 1 }
+
+  claim if succeeds {
+    any planner.plan(_) returned steps { has_printed(steps, options.plan) }
+  }
+
+  claim if succeeds {
+    any planner.plan(_) returned steps { result == Int(steps.any(step => step.action is :skip(_))) }
+  }
+
   steps = planner.plan(read_drill(options.file))
   print_plan(steps)
   if not options.plan { print("\n{report.drill_text(session.run(steps))}") }
@@ -57,6 +95,10 @@ fn report_error(exit_code: u8, message: Str) -> u8 {
 }
 
 fn main() -> u8 {
+  // A drill that fails never ends with an exit code that means it was run.
+  claim if run failed _ { result == 2 or result == 3 }
+  claim every run(_) returned exit_code { result == exit_code }
+
   options = cli.read<Options>("drill-robot") catch e { return cli.report(e) }
   run(options) catch failure {
     match failure {
