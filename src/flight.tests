@@ -109,3 +109,27 @@ test "the most extreme launches come down without overflow" {
 
   expect flight.across.abs() < 30 * meter and flight.depth.abs() < 30 * meter
 }
+
+// Every claim that a ball clears the net rests on `hits_net`, so this checks it by another method.
+test "a ball hits the net just if it comes within its radius of the top, or passes under it" {
+  for clearance_mm in -30..=120 by 3 {
+    for rise in [-9, -5, -2, -1, 0, 1, 3] {
+      // Follow the ball's center in steps of 0.1 mm, measuring from the top of the net.
+      center_mm = F64(clearance_mm) + 20.0
+      var nearest_mm = F64.infinity()
+      for step in -1000..=1000 {
+        y = F64(step) / 10.0
+        z = center_mm + y * F64(rise) / 2.0
+        nearest_mm = min(nearest_mm, (y * y + z * z).sqrt())
+      }
+
+      if (nearest_mm - 20.0).abs() < 0.01 { continue }  // It's too close for floats to call.
+      ball = Ball {
+        position: Vector { x: 0, y: 0, z: (153 + clearance_mm) * millimeter },
+        velocity: Vector { x: 3 * meter, y: 2 * meter, z: rise * meter },
+      }
+
+      expect ball.crossing().hits_net == (center_mm < 0.0 or nearest_mm < 20.0)
+    }
+  }
+}

@@ -26,6 +26,7 @@ test obstacle_for {
   762, 900, :top, 20   => :too_near_edge
   -762, 900, :top, 20  => :too_near_edge
   0, 1370, :back, 20   => :too_near_edge
+  762, 140, :top, 40   => :too_near_edge  // though the higher arcs are out of reach
 }
 
 test "every ordinary shot has a setting" {
@@ -110,4 +111,25 @@ test "the table's guess loses no shot that another guess finds" (
 test "a shot is found even if its first guess is beyond the wheels' limit" {
   spot = Spot { across_mm: 165, depth_mm: 1151 }
   expect solve_arc(spot, Spin { kind: :top_right, turns_per_second: 90 }, :high) succeeds
+}
+
+// The claims take a word's direction and roll from SpinKind, so this is what checks that table.
+fn twist_and_roll(word: Str) -> (Int, Int) {
+  shot = drill.parse("0 900 {word} 1")[0]
+  :found(settings) = solve(shot.spot, shot.spin) else panic("no setting")
+  pose = settings[0].pose
+  ((pose.top - pose.bottom) / rpm, pose.roll / degree)
+}
+
+test twist_and_roll {
+  "none"          => (0, 0)
+  "left:0"        => (0, 0)
+  "top:10"        => (800, 0)
+  "back:10"       => (-800, 0)
+  "left:10"       => (800, -90)
+  "right:10"      => (800, 90)
+  "top-left:10"   => (800, -45)
+  "top-right:10"  => (800, 45)
+  "back-left:10"  => (-800, 45)
+  "back-right:10" => (-800, -45)
 }
