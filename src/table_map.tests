@@ -18,3 +18,16 @@ test "the corners, the center line and balls that share a place" {
 test "a ball that misses the table leaves no mark" {
   expect draw([landing(763, 700), landing(0, 1371)]) == draw([])
 }
+
+test mark {
+  1, true   => "o"
+  2, false  => "2"
+  9, false  => "9"
+  10, false => "*"
+}
+
+test "the cells divide the table evenly" {
+  // A row is 1370 / 14 = 97.9 mm deep, so the last one starts at 1272.1 mm.
+  expect draw([landing(0, 1272)]).lines()[13].has('o')
+  expect draw([landing(0, 1273)]).lines()[14].has('o')
+}
