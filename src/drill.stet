@@ -89,6 +89,7 @@ pub fn parse(input: [u8]) -> List<Shot> {
 
   var shots = List<Shot>()
   for index, line in input.split('\n').list() {
+    // The shots so far are those of the lines so far.
     invariant spell_shots(input.parts('\n')[..index].filter(done => has_words(done)), shots)
 
     shot = parse_line(line) catch mistake { fail BadLine { number: index + 1, mistake } }

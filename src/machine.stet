@@ -166,10 +166,9 @@ pub fn Machine.change_to(edit self, setting: Pose) -> Changeover {
   while @unready_part() is some(part) {
     decreases (@passing_ms_left, @work_left())
     invariant @last_ball == old @last_ball and @target == setting and changeover.ms == @elapsed_ms
+
+    // It wasn't ready at any earlier time.
     invariant every ms in 0..@elapsed_ms { holdup_at(@last_ball, setting, ms) is not none }
-    invariant if @elapsed_ms > if @last_ball is none { 0 } else { 40 } {
-      holdup_at(@last_ball, setting, @elapsed_ms - 1) == changeover.slowest
-    }
 
     @tick()
     changeover = Changeover { ms: changeover.ms + 1, slowest: part }
@@ -190,7 +189,6 @@ pub fn Machine.hold(edit self, ms: Size) {
   while @elapsed_ms < end_ms and @pose != @target {
     invariant @target == old @target
       and (@elapsed_ms == old @elapsed_ms or @gaps() < (old self).gaps())
-    invariant @gaps() <= (old self).gaps()
 
     @tick()
   }

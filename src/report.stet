@@ -45,9 +45,6 @@ fn section(title: Str, columns: [Column], rows: List<List<Text>>, more: Str) -> 
   ]
   table = text_table.format(heading + rows, columns.map(column => column.align))
   below: Text = if more.is_empty() { "" } else { "\n{more}" }
-  proof text_table.lines_join(table, below)
-  proof parts_join([], '\n', more)
-  proof parts_join([], '\n', table + below)
   proof parts_join(title, '\n', "\n" + table + below)
   "{title}\n\n{table}{below}"
 }

@@ -47,16 +47,17 @@ spec fn is_true_throw(throw: Throw, last_ball: Pose?, setting: Pose, shot: Shot)
 // Whether a ball couldn't have left any sooner after its interval, and this part was the last
 // reason.
 spec fn had_to_wait(last_ball: Pose?, setting: Pose, shot: Shot, ms: Int, slowest: Part) -> Bool {
-  (every earlier in Int(shot.interval_ms)..ms {
-    holdup_at(last_ball, setting, earlier) is not none
-      or would_miss(pose_at(last_ball, setting, earlier), shot.spot)
-  })
-    and slowest
-      == (holdup_at(last_ball, setting, ms - 1)
-        else off_setting(pose_at(last_ball, setting, ms - 1), setting))
+  slowest == part_to_blame(last_ball, setting, ms - 1)
+    and every earlier in Int(shot.interval_ms)..ms {
+      holdup_at(last_ball, setting, earlier) is not none
+        or would_miss(pose_at(last_ball, setting, earlier), shot.spot)
+    }
 }
 
-spec fn off_setting(pose: Pose, setting: Pose) -> Part {
+// That's the part that isn't ready, or else the one that's still a little off its setting.
+spec fn part_to_blame(last_ball: Pose?, setting: Pose, ms: Int) -> Part {
+  if holdup_at(last_ball, setting, ms) is some(part) { return part }
+  pose = pose_at(last_ball, setting, ms)
   if pose.top == setting.top and pose.bottom == setting.bottom { :head } else { :wheels }
 }
 
@@ -105,9 +106,6 @@ pub fn run(steps: [Step]) -> List<Entry> {
   for done, step in steps {
     invariant entries.size == done and clock_ms == end_ms(entries, done)
     invariant machine.elapsed_ms == 0 and machine.last_ball == last_ball_in(entries)
-    invariant every i, entry in entries {
-      carries_out(entry, steps[i], end_ms(entries, i), last_ball_in(entries[..i]))
-    }
 
     outcome: Outcome = match step.action {
       :throw(setting, _) => {

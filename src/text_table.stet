@@ -35,7 +35,6 @@ pub fn format(rows: [List<Text>], aligns: [Align]) -> Text {
   var text = ""
   for done, row in rows {
     invariant text.parts('\n').size == done + 1 and text.parts('\n')[done] == ""
-    invariant every i in 0..done { shows(text.parts('\n')[i], rows[i]) }
 
     line = format_row(row, widths, aligns)
     proof line_is_added(text, line)
@@ -82,25 +81,6 @@ proof fn spaces_separate_words(before: [u8], spaces: Int, after: [u8]) {
     rest = repeated_byte(' ', spaces - 1) + after
     spaces_separate_words([], spaces - 1, after)
     parts_join(before, ' ', rest)
-    prove before + repeated_byte(' ', spaces) + after == before + [' '] + rest
-  }
-}
-
-// What follows a text whose last line is ended starts on a line of its own.
-pub proof fn lines_join(text: [u8], more: [u8]) {
-  require text.parts('\n').last() == ""
-  claim (text + more).parts('\n')
-    == text.parts('\n')[..text.parts('\n').size - 1] + more.parts('\n')
-  decreases text.size
-
-  if text.size > 0 {
-    end = text.find_or_end('\n')
-    prove end < text.size
-    lines_join(text[end + 1..], more)
-    prove text == text[..end] + ['\n'] + text[end + 1..]
-    prove text + more == text[..end] + ['\n'] + (text[end + 1..] + more)
-    parts_join(text[..end], '\n', text[end + 1..] + more)
-    parts_join(text[..end], '\n', text[end + 1..])
   }
 }
 
@@ -108,7 +88,4 @@ proof fn line_is_added(text: [u8], line: [u8]) {
   require text.parts('\n').last() == "", not line.has('\n')
   claim (text + line + ['\n']).parts('\n')
     == text.parts('\n')[..text.parts('\n').size - 1] + [line, ""]
-
-  lines_join(text, line + ['\n'])
-  parts_join(line, '\n', [])
 }
