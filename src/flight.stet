@@ -16,6 +16,10 @@ pub const head = Vector { x: 0, y: -court.half_length_mm * millimeter, z: 280 * 
 const gravity = 9_810_000
 const step_time = one / 128  // in seconds
 
+// This is a minute. The fastest launch has the energy to rise 46 m, and no ball can glide that
+// long.
+const max_steps = 60 * 128
+
 // The air's density times the ball's cross-section, over twice the ball's mass, is 0.279 a meter.
 const air_per_meter = one * 279 / 1000
 const drag_coefficient = one * 45 / 100
@@ -49,8 +53,7 @@ pub fn fly(launch: Launch) -> Flight {
   var ball = Ball { position: head, velocity: forward.scaled(launch.speed) }
   var crossing: Crossing? = none
 
-  // The air only turns the ball and slows it down, so gravity ends this loop.
-  loop {
+  for _ in 0..max_steps {
     next = ball.after_step(axis, launch.spin_speed)
     if ball.position.y < 0 and next.position.y >= 0 {
       crossing = ball.toward(next, -ball.position.y, next.position.y - ball.position.y).crossing()
@@ -63,6 +66,8 @@ pub fn fly(launch: Launch) -> Flight {
 
     ball = next
   }
+
+  panic("the air only turns a ball and slows it, so gravity brings it down")
 }
 
 // Returns the direction whose cross product with the velocity is the way that topspin pushes.

@@ -23,6 +23,7 @@ type Route { machine: Machine, wait_ms: Int, height: Int }
 fn Route.cost(self) -> (Int, Int) { (@wait_ms, @height) }
 
 pub fn plan(shots: [Shot]) -> List<Step> {
+  claim terminates
   claim result.size == shots.size
   claim every i, step in result { step.shot == shots[i] }
 

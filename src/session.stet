@@ -92,6 +92,7 @@ pub fn run(steps: [Step]) -> List<Entry> {
     }
   }
 
+  claim terminates
   claim result.size == steps.size
   claim every i, entry in result {
     carries_out(entry, steps[i], end_ms(result, i), last_ball_in(result[..i]))
