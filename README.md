@@ -40,23 +40,35 @@ A part has settled once it has been within tolerance for 20 ms. A ball takes 20 
 
 ## What's proved
 
-- Every ball leaves with both wheels and all three angles within tolerance of its setting, and no shot can wait forever.
-- The plan and the record of the drill each have one entry for each shot that was read, in the same order. A shot is skipped only if the search found no setting for it, and every other shot is thrown.
-- The drill doesn't start until the plan has been written, and the plan has a line that names each shot with no setting.
-- Each ball's recorded time is the last ball's, plus its interval, plus its recorded wait, which is never negative.
-- Every setting is within the machine's range, and has the wheel difference and the roll for its spin.
-- No input can crash the code that parses a drill.
+These are about the simulated machine and ball. `stet prove --list-claims` lists the claims.
+
+- **Settling.** A ball only leaves if both wheels and all three angles were within tolerance of its setting after each of the last 20 milliseconds, and 0.4 s has passed since any earlier ball. No motor is driven faster than the table above says, and the wheels slow as each ball passes.
+- **Order, and no dropped shots.** If a drill is accepted, each line that isn't blank or a comment becomes one shot, with that line's spot, spin and interval. Each shot then has one row in the plan and one in the drill's table, numbered and in the same order. A shot is skipped only if the search found no setting for it, and its row says so. Every other shot is thrown.
+- **Warning first.** The drill doesn't start until the plan has been written, and the plan has a line that names each shot with no setting. `--plan` never starts it.
+- **Times and waits.** A ball's time is the last ball's, plus its interval, plus its wait, which is never negative. That's just how long the motors ran, from the pose that the last ball left with to this one's. A ball waits only while the machine isn't ready or the ball would miss. Its row shows its time, and any wait with the part that it was for.
+- **Landings.** From the pose that it really leaves with, every ball clears the net and lands on the table, within 10 mm across and 25 mm in depth of its spot. Its row shows that landing to the nearest millimeter. This rests on the two checks below.
+- **Settings.** Every setting is within the machine's range, and has the wheel difference and the roll for its spin.
+- **Output.** When nothing fails, the output is the plan and the record for the drill that was read, and the exit code is 1 just if a shot has no setting. If reading or writing fails, it's 2 or 3.
+- **No hangs.** Planning and running a drill always come to an end, so no shot waits forever.
+- **The parser.** No input can crash it.
+
+The proofs stop at the flight: they take what `fly` says about a pose as the truth, including whether the ball hits the net. They also take the table of spins in src/drill.stet as given. Outside the parser, they don't rule out a panic, and they say nothing about the output of a run that has one.
 
 ## What's checked on every run
 
-A setting is only used if its simulated flight clears the net and lands within 1 mm of the spot, both across and in depth. It's proved that no setting escapes this check. The solver also refuses a setting if the tolerances could take the ball off the table.
+- A setting is only used if its flight clears the net and lands on the table, within 1 mm of the spot each way. It also has to stay 1 mm inside the sides and the far end after adding up how far each of the five tolerances would move it. A shot with no such setting is reported and skipped.
+- That margin is an estimate, so each ball's flight is worked out from the machine's real pose before it's let go. One that would miss is held while the motors close in on its setting. No drill that needs this has been found.
+- The program stops, and doesn't give a wrong answer, if arithmetic overflows, an index or a number is out of range, or a flight lasts a minute.
+
+It's proved that no setting escapes the first check, and no ball the second.
 
 ## What's only tested
 
-- The flight, against a plain version in floats, and that each spin curves the way that its name says. Neither has been compared with a real ball.
-- That the search finds a setting for ordinary shots: up to 60 turns a second, at least 200 mm past the net and 25 mm inside the edges.
-- That anywhere within tolerance a ball clears the net and lands on the table, within 10 mm across and 25 mm in depth of its spot.
-- The 20 ms of settling, the lengths of changes and waits, and that the plan forecasts each wait to within a millisecond.
-- That no other choice of arcs would be forecast to wait less.
-- That a drill's lines are read as the right shots, and that the printed tables and the map match the record.
-- That the arithmetic outside the parser doesn't overflow. If it did, the program would stop, and not give a wrong answer.
+- The flight and the ball's contact with the net, against plain versions in floats. Neither has been compared with a real ball.
+- The launch that a pose gives, each spin's direction and roll, and that it curves the way that its name says.
+- That the search finds a setting for ordinary shots: up to 60 turns a second, at least 200 mm past the net and 25 mm inside the edges. The proofs would still hold if it found none.
+- That the margin is enough, so that a ball at the extremes of the tolerances needn't be held.
+- That the plan forecasts each wait to within a millisecond, and that no other choice of arcs would be forecast to wait less.
+- That the right file is read, that a drill with no mistakes is accepted, and which mistake is reported for a bad one.
+- The rest of the output: the plan's spins, settings, changes and waits, the drill's `speed` and `off by`, the map, the summary, how columns line up, and that a shot with a setting gets no warning.
+- That none of the stops above ever happens.
