@@ -95,6 +95,9 @@ fn report_error(exit_code: u8, message: Str) -> u8 {
 }
 
 fn main() -> u8 {
+  claim cli.read<Options> called
+  claim after cli.read<Options>(_, _, _, _, _) returned asked { run(asked) called }
+
   // A drill that fails never ends with an exit code that means it was run.
   claim if run failed _ { result == 2 or result == 3 }
   claim every run(_) returned exit_code { result == exit_code }
