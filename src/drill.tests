@@ -64,3 +64,8 @@ test "a comment can't swallow the shots after a CR" {
     mistake: :bare_return,
   }
 }
+
+test "a comment can't swallow the shot after a soft return or a page break" {
+  line_break = each("\u{b}", "\u{c}", "\u{85}", "\u{2028}", "\u{2029}")
+  expect parse("0 900 none 1 # first{line_break}0 800 none 1\n") fails BadLine { number: 1, .. }
+}
