@@ -52,6 +52,16 @@ spec fn spell_shots(lines: [List<u8>], shots: [Shot]) -> Bool {
   shots.size == lines.size and every i, shot in shots { spells_shot(words_of(lines[i]), shot) }
 }
 
+// Whether some text has none of the characters, other than LF, that end a line in Unicode.
+spec fn is_one_line(text: [u8]) -> Bool {
+  not text.contains("\r")
+    and not text.contains("\u{b}")
+    and not text.contains("\u{c}")
+    and not text.contains("\u{85}")
+    and not text.contains("\u{2028}")
+    and not text.contains("\u{2029}")
+}
+
 spec fn has_words(line: [u8]) -> Bool { words_of(line).size > 0 }
 
 spec fn words_of(line: [u8]) -> List<List<u8>> {
@@ -84,7 +94,7 @@ pub fn parse(input: [u8]) -> List<Shot> {
 
   // No shot is hidden in what an editor would show as a line of its own.
   claim if succeeds {
-    every line in input.parts('\n') { not line.trim().has('\r') }
+    every line in input.parts('\n') { is_one_line(line.trim()) }
   }
 
   var shots = List<Shot>()

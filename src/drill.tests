@@ -1,3 +1,5 @@
+import extra/ucd/breaks
+
 test "a drill with comments, blank lines and Windows line endings" {
   shots = parse("\u{feff}# warm-up\r\n\r\n-400 1100 top:40 1.2 # backhand\r\n\t0  300\tnone 2")
   expect shots == [
@@ -68,4 +70,17 @@ test "a comment can't swallow the shots after a CR" {
 test "a comment can't swallow the shot after a soft return or a page break" {
   line_break = each("\u{b}", "\u{c}", "\u{85}", "\u{2028}", "\u{2029}")
   expect parse("0 900 none 1 # first{line_break}0 800 none 1\n") fails BadLine { number: 1, .. }
+}
+
+// The claim that no shot is hidden lists the line breaks, so this checks that list against Unicode.
+test "a comment may have any character in it, except one that ends a line" {
+  for code in 0..=0x10ffff {
+    char = Char.of(u32(code)) else continue
+    line = "# a{char}b"
+    is_broken = breaks.line_segments(line).any(segment => {
+      segment.break_kind is :mandatory and not segment.text.ends_with("b")
+    })
+
+    expect (mistake_in(line) is not none) == is_broken
+  }
 }
