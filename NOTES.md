@@ -23,6 +23,6 @@
 - Any saving in the total wait, however small, is worth a higher arc. Among plans that wait equally, the one with the lowest arcs in total wins.
 - A spot on the table has no setting if it's within about 110 mm of the net, or so near an edge (up to about 17 mm) that the tolerances could make the ball miss.
 - A spot that's off the table is a mistake in the drill, as is a drill with no shots. Nothing runs, and only the first mistake is reported.
-- Lines end with LF or CR LF. A CR in the middle of a line is a mistake, even in a comment, where it could hide a shot.
+- Lines end with LF or CR LF. Any other line break in the middle of a line (CR, a vertical tab, a form feed, U+0085, U+2028 or U+2029) is a mistake, even in a comment, where it could hide a shot.
 - An interval is a whole number of milliseconds that fits in 32 bits (49 days), and a spin's rate is a whole number that fits in 16.
 - The head is 280 mm above the middle of the machine's end line. A flight ends at its first bounce.

@@ -31,7 +31,7 @@ pub type Seconds = Decimal(3)
 
 pub table Mistake | message: Str {
   not_utf8        | "the line isn't UTF-8"
-  bare_return     | "lines must end with LF or CR LF, and not with CR alone"
+  stray_break     | "lines must end with LF or CR LF, and not with CR alone or another line break"
   not_four_words  | "expected ACROSS DEPTH SPIN INTERVAL, as in -400 1100 top:40 1.2"
   bad_across      | "ACROSS must be a whole number of millimeters from -762 to 762"
   bad_depth       | "DEPTH must be a whole number of millimeters from 0 to 1370"
@@ -114,13 +114,13 @@ fn parse_line(line: [u8]) -> Shot? {
   claim if succeeds { (result is not none) == has_words(line) }
   claim if succeeds and result is some(shot) { spells_shot(words_of(line), shot) }
 
-  // A line that spells a shot is only refused for its encoding or a CR.
+  // A line that spells a shot is only refused for its encoding or a line break.
   claim every shot: Shot {
-    if spells_shot(words_of(line), shot) { succeeds or fails :not_utf8 or fails :bare_return }
+    if spells_shot(words_of(line), shot) { succeeds or fails :not_utf8 or fails :stray_break }
   }
 
-  // An editor may show a CR as a new line, whose shot a comment before it would silently swallow.
-  if line.trim().has('\r') { fail Mistake.bare_return }
+  // A comment before a line break would silently swallow the shot after it.
+  if has_line_break(line.trim()) { fail Mistake.stray_break }
 
   (before_comment, _) = line.cut('#')
   text = before_comment.utf8() else fail Mistake.not_utf8
@@ -135,6 +135,16 @@ fn parse_line(line: [u8]) -> Shot? {
     spin: parse_spin(spin),
     interval_ms: parse_interval(interval) else fail Mistake.bad_interval,
   }
+}
+
+// An editor may show any of these as a new line: CR, a vertical tab, a form feed, NEL, and the line
+// and paragraph separators.
+const line_breaks: [Str; 6] = ["\r", "\u{b}", "\u{c}", "\u{85}", "\u{2028}", "\u{2029}"]
+
+fn has_line_break(text: [u8]) -> Bool {
+  claim result != is_one_line(text)
+
+  line_breaks.any(line_break => text.contains(line_break))
 }
 
 fn parse_across(word: Str) -> Across? { Across.of(try word.to_int()) }

@@ -34,7 +34,7 @@ test mistake_in {
   "762 1370 back-left:65535 4294967.295" => none
   "-762 0 left:0 0"                      => none
   [0xff]                                 => :not_utf8
-  "0 900 none 1\r0 800 none 1"           => :bare_return
+  "0 900 none 1\r0 800 none 1"           => :stray_break
   "0 900 none"                           => :not_four_words
   "0 900 top 40 1"                       => :not_four_words
   "763 900 none 1"                       => :bad_across
@@ -58,12 +58,12 @@ test "a mistake's line number counts comments and blank lines" {
 test "a comment can't swallow the shots after a CR" {
   expect parse("0 900 none 1 # first\r0 800 none 1\r0 700 none 1\r") fails BadLine {
     number: 1,
-    mistake: :bare_return,
+    mistake: :stray_break,
   }
 
   expect parse("0 900 none 1\n# second\r0 800 none 1\n") fails BadLine {
     number: 2,
-    mistake: :bare_return,
+    mistake: :stray_break,
   }
 }
 
