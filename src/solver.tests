@@ -29,6 +29,27 @@ test obstacle_for {
   762, 140, :top, 40   => :too_near_edge  // though the higher arcs are out of reach
 }
 
+test "heavy spin near the net is refused for the right reason" {
+  expect obstacle_for(-545, 207, :right, 117) is none
+  expect obstacle_for(-545, 207, :right, 118) == :too_much_spin
+
+  expect obstacle_for(0, 150, :top, 117) is none
+  expect obstacle_for(0, 50, :top, 117) == :out_of_reach
+}
+
+test "a refusal doesn't deny a shot that the machine could throw on another arc" {
+  // These are a lob, and a drop that clears the net by 33 mm.
+  (depth_mm, turns_per_second, pose) = each(
+    (900, 100, Pose { top: 5738 * rpm, bottom: -2262 * rpm, pan: 0, tilt: 35 * degree, roll: 0 }),
+    (100, 0, Pose { top: 1263 * rpm, bottom: 1263 * rpm, pan: 0, tilt: 54 * degree, roll: 0 }),
+  )
+  flown = fly(pose.launch())
+  expect flown.is_good() and (flown.depth - depth_mm * 1000).abs() <= 2000
+
+  obstacle = obstacle_for(0, depth_mm, :top, u16(turns_per_second)) else return
+  expect obstacle.message.contains("of the three arcs")
+}
+
 test "every ordinary shot has a setting" {
   set_time_limit(120s)
   for kind in SpinKind.all {
