@@ -50,6 +50,29 @@ test "a refusal doesn't deny a shot that the machine could throw on another arc"
   expect obstacle.message.contains("of the three arcs")
 }
 
+// Whether a reason points at what the coach would have to change.
+fn is_apt(obstacle: Obstacle, spot: Spot, turns_per_second: Int) -> Bool {
+  match obstacle {
+    // Less spin is no help at the foot of the net, but from 118 turns it's often needed too.
+    :too_much_spin => turns_per_second >= if spot.depth_mm < 95 { 118 } else { 70 }
+    :out_of_reach => spot.depth_mm < 130
+    :too_near_edge => spot.across_mm.abs() > 762 - 20 or spot.depth_mm > 1370 - 20
+  }
+}
+
+test "every refusal names what the coach would have to change" {
+  set_time_limit(120s)
+  kind = each(SpinKind.all)
+  for across_mm in [-545, 0, 300, 760] {
+    for depth_mm in [0, 30, 60, 90, 110, 150, 175, 207, 300, 700, 1100, 1365] {
+      for rate in [0, 40, 80, 105, 110, 113, 115, 116, 117, 118, 119, 120, 125, 142, 143] {
+        obstacle = obstacle_for(across_mm, depth_mm, kind, u16(rate)) else continue
+        expect is_apt(obstacle, Spot { across_mm, depth_mm }, rate)
+      }
+    }
+  }
+}
+
 test "every ordinary shot has a setting" {
   set_time_limit(120s)
   for kind in SpinKind.all {
