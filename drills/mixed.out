@@ -11,7 +11,7 @@ shot  across  depth  spin          arc      top  bottom     pan   tilt  roll  ch
    7     250    600  right:45      high    3313    -287    1.51  27.60    90   0.715  0.015
    8    -600    900  none          low     2848    2848  -14.81   3.33     0   0.886      -
 
-No setting for shot 6: the wheels can't run fast enough for this much spin.
+No setting for shot 6: the wheels can't run fast enough for this much spin on any of the three arcs.
 
 Drill
 

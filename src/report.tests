@@ -48,8 +48,8 @@ test "a plan gives the reason for each shot that has no setting" {
   steps = Obstacle.all.map(obstacle => Step { shot, action: :skip(obstacle) })
   expect plan_text(steps).lines()[7..] == [
     "",
-    "No setting for shot 1: the wheels can't run fast enough for this much spin.",
-    "No setting for shot 2: no flight that clears the net comes down there.",
+    "No setting for shot 1: the wheels can't run fast enough for this much spin on any of the three arcs.",
+    "No setting for shot 2: none of the three arcs over the net comes down there.",
     "No setting for shot 3: the spot is so near an edge that the ball might miss the table.",
   ]
 }

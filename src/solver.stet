@@ -5,14 +5,15 @@ import ./drill { Spin }
 import ./fixed { degree }
 import ./flight { Flight, fly, is_in_play, millimeter }
 import ./guesses { Arc }
-import ./pose { Pose, angle_tolerance, rpm, wheel_tolerance }
+import ./pose { Pose, angle_tolerance, max_tilt, rpm, wheel_tolerance }
 import ./search { Goal, Twist }
 
 pub data Setting { arc: Arc, pose: Pose }
 
+// Only three arcs are tried, so a reason can't say that there's no flight at all.
 pub table Obstacle | message: Str {
-  too_much_spin    | "the wheels can't run fast enough for this much spin"
-  out_of_reach     | "no flight that clears the net comes down there"
+  too_much_spin    | "the wheels can't run fast enough for this much spin on any of the three arcs"
+  out_of_reach     | "none of the three arcs over the net comes down there"
   too_near_edge    | "the spot is so near an edge that the ball might miss the table"
 }
 
@@ -62,8 +63,9 @@ pub fn solve(spot: Spot, spin: Spin) -> Solution {
   var settings = List<Setting>(), obstacle = Obstacle.out_of_reach
   for arc in Arc.all {
     pose = solve_arc(spot, spin, arc) catch met {
-      // If any arc reached the spot, moving the spot a little is the advice that the coach needs.
-      if obstacle is not :too_near_edge { obstacle = met }
+      // The coach needs the reason from the arc that came nearest: one that reached the spot, or
+      // else one that only lacked speed.
+      if obstacle is :out_of_reach or met is :too_near_edge { obstacle = met }
       continue
     }
 
@@ -79,7 +81,9 @@ fn solve_arc(spot: Spot, spin: Spin, arc: Arc) -> Pose {
   goal = goal_for(spot, spin, arc) else fail Obstacle.too_much_spin
   attempt = search.refine(goal, guesses.first_guess(goal, arc))
   if not attempt.is_reached {
-    fail if attempt.aim.drive == goal.max_drive() { Obstacle.too_much_spin } else { :out_of_reach }
+    // Faster wheels wouldn't help a head that can't tilt any higher.
+    lacks_speed = attempt.aim.drive == goal.max_drive() and attempt.aim.tilt < max_tilt
+    fail if lacks_speed { Obstacle.too_much_spin } else { :out_of_reach }
   }
 
   pose = goal.pose(attempt.aim)
