@@ -157,6 +157,17 @@ test "a shot is found even if its first guess is beyond the wheels' limit" {
   expect solve_arc(spot, Spin { kind: :top_right, turns_per_second: 90 }, :high) succeeds
 }
 
+test "a short shot isn't lost between two that are found" {
+  (across_mm, depth_mm, kind, rate) = each(
+    (0, 130, SpinKind.back, 80),
+    (-156, 130, SpinKind.right, 9),
+    (600, 153, SpinKind.back, 118),
+  )
+  for nearby_mm in depth_mm - 5..=depth_mm + 5 {
+    expect obstacle_for(across_mm, nearby_mm, kind, u16(rate)) is none
+  }
+}
+
 // The claims take a word's direction and roll from SpinKind, so this is what checks that table.
 fn twist_and_roll(word: Str) -> (Int, Int) {
   shot = drill.parse("0 900 {word} 1")[0]
