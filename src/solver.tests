@@ -1,3 +1,4 @@
+import random
 import ./court { Across, Depth }
 import ./drill { SpinKind }
 import ./search { Aim }
@@ -166,6 +167,54 @@ test "a short shot isn't lost between two that are found" {
   for nearby_mm in depth_mm - 5..=depth_mm + 5 {
     expect obstacle_for(across_mm, nearby_mm, kind, u16(rate)) is none
   }
+}
+
+// Works backward, without the search: it fixes the head, halves its way to the drive that gives the
+// arc's clearance, and returns the spot where that ball lands. It keeps 3 rpm in hand, since the
+// spot is rounded.
+fn spot_reached_by(spin: Spin, arc: Arc, pan: Int, tilt: Int) -> Spot? {
+  goal = try goal_for(Spot { across_mm: 0, depth_mm: 0 }, spin, arc)
+  var slow = search.min_drive, fast = goal.max_drive() - 3 * rpm
+  while fast - slow > rpm / 100 {
+    drive = (slow + fast) / 2
+    crossing = fly(goal.pose(Aim { drive, pan, tilt }).launch()).crossing
+    if crossing is some(passed) and passed.clearance >= goal.clearance {
+      fast = drive
+    } else {
+      slow = drive
+    }
+  }
+
+  flown = fly(goal.pose(Aim { drive: fast, pan, tilt }).launch())
+  if ((try flown.crossing).clearance - goal.clearance).abs() > 200 { return none }
+  Spot {
+    across_mm: try Across.of((flown.across + 500).floor_div(1000)),
+    depth_mm: try Depth.of((flown.depth + 500).floor_div(1000)),
+  }
+}
+
+test "a spot that some setting reaches on an arc is found on that arc" {
+  set_time_limit(120s)
+
+  // Most of the draws are where a search is hardest: steep balls, and wheels near their limit.
+  (lowest_tilt, lightest_spin, arcs) = each((-5, 0, 3), (50, 0, 1), (40, 112, 1), (40, 112, 3))
+  var rng = random.new(1), reachable = 0
+  for _ in 0..8000 {
+    spin = Spin {
+      kind: SpinKind.all[rng.below(8)],
+      turns_per_second: u16(lightest_spin + rng.below(122 - lightest_spin)),
+    }
+
+    // The head stays a little inside its limits too.
+    pan = rng.below(79 * degree) - 39_500
+    tilt = 54_800 - rng.below(54_800 - lowest_tilt * degree)
+    arc = Arc.all[rng.below(arcs)]
+    spot = spot_reached_by(spin, arc, pan, tilt) else continue
+    reachable += 1
+    _ = solve_arc(spot, spin, arc) catch obstacle { expect obstacle is :too_near_edge }
+  }
+
+  expect reachable > 2000
 }
 
 // The claims take a word's direction and roll from SpinKind, so this is what checks that table.
