@@ -2,14 +2,14 @@ Plan for 8 shots
 
 shot  across  depth  spin          arc      top  bottom     pan   tilt  roll  change   wait
           mm     mm                         rpm     rpm     deg    deg   deg       s      s
-   1    -450   1100  top:40        medium  4586    1386  -10.32   9.40     0   1.021      -
+   1    -450   1100  top:40        medium  4586    1386  -10.32   9.41     0   1.021      -
    2     450   1100  top:40        high    3980     780   10.32  16.53     0   0.400      -
-   3       0    350  back:35       low      -46    2754    0.00  20.41     0   0.869      -
-   4     500   1200  top:60        high    5026     226   11.01  15.42     0   1.137  0.237
-   5    -300    700  back-left:30  medium   488    2888   -4.67  15.44    45   0.956      -
+   3       0    350  back:35       low      -47    2753    0.00  20.45     0   0.869      -
+   4     500   1200  top:60        high    5026     226   11.01  15.43     0   1.137  0.237
+   5    -300    700  back-left:30  medium   487    2887   -4.67  15.46    45   0.956      -
    6       0   1300  top:110       -
    7     250    600  right:45      high    3313    -287    1.51  27.60    90   0.715  0.015
-   8    -600    900  none          low     2848    2848  -14.81   3.33     0   0.886      -
+   8    -600    900  none          low     2849    2849  -14.81   3.33     0   0.886      -
 
 No setting for shot 6: the wheels can't run fast enough for this much spin on any of the three arcs.
 
@@ -24,7 +24,7 @@ shot   time  speed  across  depth  off by  note
    5  5.637   5.30    -299    699       1
    6      -      -       -      -       -  skipped, as it has no setting
    7  6.352   4.76     250    601       1  waited 0.015 s for the wheels
-   8  7.552   8.95    -600    899       1
+   8  7.552   8.95    -600    900       0
 
 ############### net ###############
  |               :               |

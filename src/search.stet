@@ -1,5 +1,6 @@
 // Improves a guess at the wheel speeds and head angles, by flying the ball again and again.
 
+import ./court
 import ./fixed { Angle, degree }
 import ./flight { fly, millimeter }
 import ./pose { Pose, max_pan, max_tilt, max_wheel_speed, min_tilt, rpm }
@@ -21,6 +22,9 @@ const tilt_probe = degree / 5
 // The slopes only hold nearby, so a round goes no further than this.
 const max_drive_step = 500 * rpm
 const max_tilt_step = 8 * degree
+
+// A slow ball carries farthest at about this tilt.
+const farthest_tilt = 40 * degree
 
 // Half the difference between the top wheel and the bottom one, which sets the spin.
 pub type Twist = Int where min_drive - max_wheel_speed <= it <= max_wheel_speed - min_drive
@@ -100,28 +104,42 @@ pub fn refine(goal: Goal, guess: Aim) -> Attempt {
   Attempt { aim, is_reached: false, rounds: max_rounds }
 }
 
-// A ball that falls short of the net gives no slopes to follow, so it's thrown harder and higher.
+// A ball that falls short of the net gives no slopes to follow, so it's thrown harder, and nearer
+// the tilt that carries farthest. Only the tilt can help once the wheels are at their limit.
 fn Aim.farther(self) -> Aim {
-  Aim { ..self, drive: @drive + @drive / 16, tilt: @tilt + degree }
+  Aim { ..self, drive: @drive + @drive / 16, tilt: (@tilt + farthest_tilt) / 2 }
 }
 
-// The drive and the tilt each change both the depth and the clearance, so they're solved together
-// by Newton's method. The pan hardly changes either, and is corrected by itself.
+// How much too flat a ball comes down: how far past the spot it would land, if its fall from above
+// the net were scaled to start at the goal's height. Returns none if it has no height left there.
+//
+// The search follows this and not the clearance, since every ball that lands at the foot of the net
+// has the same clearance, and the slopes there would send it astray.
+fn Goal.flatness(self, miss: Miss) -> Int? {
+  goal_height = court.net_height_mm * millimeter + @clearance
+  height = goal_height + miss.clearance
+  if height <= 0 { return none }
+  (@depth + miss.depth) * goal_height / height - @depth
+}
+
+// The drive and the tilt each change both the depth and the flatness, so they're solved together by
+// Newton's method. The pan hardly changes either, and is corrected by itself.
 fn newton_step(goal: Goal, aim: Aim, known_miss: Miss?) -> Aim? {
   miss = try known_miss
+  flatness = try goal.flatness(miss)
   faster = try goal.miss(Aim { ..aim, drive: aim.drive + drive_probe })
   higher = try goal.miss(Aim { ..aim, tilt: aim.tilt + tilt_probe })
   depth_by_drive = faster.depth - miss.depth
   depth_by_tilt = higher.depth - miss.depth
-  clearance_by_drive = faster.clearance - miss.clearance
-  clearance_by_tilt = higher.clearance - miss.clearance
+  flatness_by_drive = (try goal.flatness(faster)) - flatness
+  flatness_by_tilt = (try goal.flatness(higher)) - flatness
 
-  determinant = depth_by_drive * clearance_by_tilt - depth_by_tilt * clearance_by_drive
+  determinant = depth_by_drive * flatness_by_tilt - depth_by_tilt * flatness_by_drive
   if determinant == 0 { return none }
   drive_step =
-    (depth_by_tilt * miss.clearance - clearance_by_tilt * miss.depth) * drive_probe / determinant
+    (depth_by_tilt * flatness - flatness_by_tilt * miss.depth) * drive_probe / determinant
   tilt_step =
-    (clearance_by_drive * miss.depth - depth_by_drive * miss.clearance) * tilt_probe / determinant
+    (flatness_by_drive * miss.depth - depth_by_drive * flatness) * tilt_probe / determinant
 
   // Both steps are shortened alike, to keep their direction.
   parts = 1 + max(drive_step.abs() / max_drive_step, tilt_step.abs() / max_tilt_step)

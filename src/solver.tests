@@ -53,9 +53,10 @@ test "a refusal doesn't deny a shot that the machine could throw on another arc"
 
 // Whether a reason points at what the coach would have to change.
 fn is_apt(obstacle: Obstacle, spot: Spot, turns_per_second: Int) -> Bool {
+  // Less spin is no help at the foot of the net, unless the ball would hardly get that far.
+  crippling_spin = if spot.across_mm.abs() > 700 { 117 } else { 118 }
   match obstacle {
-    // Less spin is no help at the foot of the net, but from 118 turns it's often needed too.
-    :too_much_spin => turns_per_second >= if spot.depth_mm < 95 { 118 } else { 70 }
+    :too_much_spin => turns_per_second >= if spot.depth_mm < 95 { crippling_spin } else { 70 }
     :out_of_reach => spot.depth_mm < 130
     :too_near_edge => spot.across_mm.abs() > 762 - 20 or spot.depth_mm > 1370 - 20
   }
