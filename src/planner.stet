@@ -31,6 +31,8 @@ pub fn plan(shots: [Shot]) -> List<Step> {
   claim every step in result {
     match step.action {
       :throw(setting, _) => solver.delivers(setting.pose, step.shot.spot, step.shot.spin)
+        and solver.solve(step.shot.spot, step.shot.spin) is :found(settings)
+        and settings.has(setting)
       :skip(obstacle) => solver.solve(step.shot.spot, step.shot.spin) == :not_found(obstacle)
     }
   }
