@@ -22,7 +22,7 @@ A drill has one shot on each line, and `#` starts a comment:
 | across | Millimeters to the player's right of the center line, from -762 to 762 |
 | depth | Millimeters past the net, from 0 to 1370 |
 | spin | `none`, or a kind and its turns per second. The kinds are `top`, `back`, `left`, `right`, `top-left`, `top-right`, `back-left` and `back-right`. A `left` ball curves to the player's left |
-| interval | Seconds since the last ball, or since the start |
+| interval | Seconds since the last ball left the machine, or since the start |
 
 In the plan, `change` is how long the machine needs to get ready for a shot, and `wait` is how much longer that is than the shot's interval. On the map, `o` is one ball, a digit is that many, and `*` is ten or more.
 
@@ -43,7 +43,7 @@ A part has settled once it has been within tolerance for 20 ms. A ball takes 20 
 These are about the simulated machine and ball. `stet prove --list-claims` lists the claims.
 
 - **Settling.** A ball only leaves if both wheels and all three angles were within tolerance of its setting after each of the last 20 milliseconds, and 0.4 s has passed since any earlier ball. No motor is driven faster than the table above says, and the wheels slow as each ball passes.
-- **Order, and no dropped shots.** If a drill is accepted, each line that isn't blank or a comment becomes one shot, with that line's spot, spin and interval. Each shot then has one row in the plan and one in the drill's table, numbered and in the same order. A shot is skipped only if the search found no setting for it, and its row says so. Every other shot is thrown.
+- **Order, and no dropped shots.** If a drill is accepted, each line that isn't blank or a comment becomes one shot, with that line's spot, spin and interval, and no other kind of line break hides a shot in a comment. Each shot then has one row in the plan and one in the drill's table, numbered and in the same order. A shot is skipped only if the search found no setting for it, and its row says so. Every other shot is thrown.
 - **Warning first.** The drill doesn't start until the plan has been written, and the plan has a line that names each shot with no setting. `--plan` never starts it.
 - **Times and waits.** A ball's time is the last ball's, plus its interval, plus its wait, which is never negative. That's just how long the motors ran, from the pose that the last ball left with to this one's. A ball waits only while the machine isn't ready or the ball would miss. Its row shows its time, and any wait with the part that it was for.
 - **Landings.** From the pose that it really leaves with, every ball clears the net and lands on the table, within 10 mm across and 25 mm in depth of its spot. Its row shows that landing to the nearest millimeter. This rests on the two checks below.
@@ -66,7 +66,8 @@ It's proved that no setting escapes the first check, and no ball the second.
 
 - The flight and the ball's contact with the net, against plain versions in floats. Neither has been compared with a real ball.
 - The launch that a pose gives, each spin's direction and roll, and that it curves the way that its name says.
-- That the search finds a setting for ordinary shots: up to 60 turns a second, at least 200 mm past the net and 25 mm inside the edges. The proofs would still hold if it found none.
+- That the search finds a setting for ordinary shots: up to 60 turns a second, at least 200 mm past the net and 25 mm inside the edges. Beyond those, that it finds shots that were built from a known setting on one of the three arcs. The proofs would still hold if it found none.
+- That a shot with no setting is given the right reason.
 - That the margin is enough, so that a ball at the extremes of the tolerances needn't be held.
 - That the plan forecasts each wait to within a millisecond, and that no other choice of arcs would be forecast to wait less.
 - That the right file is read, that a drill with no mistakes is accepted, and which mistake is reported for a bad one.
