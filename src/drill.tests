@@ -1,5 +1,3 @@
-import extra/ucd/breaks
-
 test "a drill with comments, blank lines and Windows line endings" {
   shots = parse("\u{feff}# warm-up\r\n\r\n-400 1100 top:40 1.2 # backhand\r\n\t0  300\tnone 2")
   expect shots == [
@@ -76,11 +74,9 @@ test "a comment can't swallow the shot after a soft return or a page break" {
 test "a comment may have any character in it, except one that ends a line" {
   for code in 0..=0x10ffff {
     char = Char.of(u32(code)) else continue
-    line = "# a{char}b"
-    is_broken = breaks.line_segments(line).any(segment => {
-      segment.break_kind is :mandatory and not segment.text.ends_with("b")
-    })
 
-    expect (mistake_in(line) is not none) == is_broken
+    // Of Unicode's white space, the line breaks and the tab are what a terminal can't just print.
+    ends_line = char.is_space() and char.is_unsafe_to_print() and char != '\t'
+    expect (mistake_in("# a{char}b") is not none) == ends_line
   }
 }
