@@ -22,9 +22,9 @@ A drill has one shot on each line, and `#` starts a comment:
 | across | Millimeters to the player's right of the center line, from -762 to 762 |
 | depth | Millimeters past the net, from 0 to 1370 |
 | spin | `none`, or a kind and its turns per second. The kinds are `top`, `back`, `left`, `right`, `top-left`, `top-right`, `back-left` and `back-right`. A `left` ball curves to the player's left |
-| interval | Seconds since the last ball left the machine, or since the start |
+| interval | Seconds since the last ball left the machine, or since the start. A skipped shot's interval is added to the next ball's |
 
-In the plan, `change` is how long the machine needs to get ready for a shot, and `wait` is how much longer that is than the shot's interval. On the map, `o` is one ball, a digit is that many, and `*` is ten or more.
+In the plan, `change` is how long the machine needs to get ready for a shot, and `wait` is how much longer that is than the shot's interval, with those of any shots skipped just before it. On the map, `o` is one ball, a digit is that many, and `*` is ten or more.
 
 The exit code is 0 if every shot has a setting, 1 if any has none, 2 if the drill can't be read or has a mistake, and 3 if the output couldn't be written. Time is simulated: a drill of 1,000 shots takes about a quarter of a second.
 

@@ -17,8 +17,11 @@ pub type Part = wheels | head | feeder
 // How long the machine took to get ready, and which part was the last.
 pub data Changeover { ms: Int, slowest: Part }
 
-// How long a shot has to wait beyond its interval.
-pub fn Changeover.wait_ms(self, interval_ms: u32) -> Int { max(@ms - interval_ms, 0) }
+// A time since the last ball. Skipped shots' intervals add up, so it can be too long for a Size.
+pub type Millis = Int where it >= 0
+
+// How long a ball has to wait after it's due.
+pub fn Changeover.wait_ms(self, due_ms: Millis) -> Int { max(@ms - due_ms, 0) }
 
 type SteadyMs = Int where 0 <= it <= settling_ms
 
@@ -26,7 +29,7 @@ pub type Machine {
   pub readonly pose: Pose,
   pub readonly target: Pose,
   pub readonly last_ball: ProofOnly<Pose?>,  // the pose that it left with
-  pub readonly elapsed_ms: Size = 0,         // since the last ball, or since the start
+  pub readonly elapsed_ms: Millis = 0,       // since the last ball, or since the start
   wheels_steady_ms: SteadyMs = 0,
   head_steady_ms: SteadyMs = 0,
   passing_ms_left: Size = 0,
@@ -178,7 +181,7 @@ pub fn Machine.change_to(edit self, setting: Pose) -> Changeover {
 }
 
 // Keeps a machine that's ready running for a while, which takes it closer still to its target.
-pub fn Machine.hold(edit self, ms: Size) {
+pub fn Machine.hold(edit self, ms: Millis) {
   proved require @unready_part() is none
   claim terminates
   claim @target == old @target and @unready_part() is none

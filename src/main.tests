@@ -11,6 +11,14 @@ fn refusal(message: Str) -> CommandResult {
   CommandResult { exit_code: 2, stderr: "drill-robot: {message}\n" }
 }
 
+// The input and the output are given without their last line's end.
+fn expect_output(args: Str, input: Str, output: Str, exit_code: u8) {
+  with_tool(() => {
+    expect run_command(args, input: "{input}\n")
+      == CommandResult { exit_code, stdout: "{output}\n" }
+  })
+}
+
 test "a drill comes from a file or from standard input" with scenarios {
   with_tool(() => {
     from_file = run_command("drill")
@@ -83,9 +91,166 @@ test "each shot has its row in order, and only those reported first are skipped"
         expect cells[4].to_int() is some(landed) and (landed - depth_mm).abs() <= 25
       }
 
-      if shot is :hurried { expect row.contains("waited") }
+      // A hurried shot only has time to spare if it gets a skipped shot's.
+      if shot is :hurried {
+        expect row.contains("waited") == (samples.get(i - 1) != :at_the_net)
+      }
     }
 
     expect rows[samples.size + 2] == ""
   })
+}
+
+test "a rest that's written on a skipped shot is kept" with scenarios {
+  input = """
+    0 900 top:30 2
+    0 1300 top:110 60
+    0 900 top:30 1
+    """
+  output = """
+    Plan for 3 shots
+
+    shot  across  depth  spin     arc   top  bottom   pan  tilt  roll  change  wait
+              mm     mm                 rpm     rpm   deg   deg   deg       s     s
+       1       0    900  top:30   low  4631    2231  0.00  3.70     0   1.030     -
+       2       0   1300  top:110  -
+       3       0    900  top:30   low  4631    2231  0.00  3.70     0   0.400     -
+
+    No setting for shot 2: the wheels can't run fast enough for this much spin on any of the three arcs.
+
+    Drill
+
+    shot    time  speed  across  depth  off by  note
+               s    m/s      mm     mm      mm
+       1   2.000  10.78       0    900       0
+       2       -      -       -      -       -  skipped, as it has no setting
+       3  63.000  10.78       0    900       0
+
+    ############### net ###############
+     |               :               |
+     |               :               |
+     |               :               |
+     |               :               |
+     |               :               |
+     |               :               |
+     |               :               |
+     |               :               |
+     |               :               |
+     |               2               |
+     |               :               |
+     |               :               |
+     |               :               |
+     |               :               |
+     +-------------------------------+
+
+    Threw 2 of 3 shots in 63.000 s. None had to wait.
+    """
+  expect_output("", input, output, exit_code: 1)
+}
+
+test "skipped shots add their time at the start and in a run, but not at the end" with scenarios {
+  input = """
+    0 50 none 0.5
+    0 900 top:30 0.6
+    0 1300 top:110 0.2
+    762 900 none 0.2
+    0 350 back:35 0.2
+    0 50 none 30
+    """
+  output = """
+    Plan for 6 shots
+
+    shot  across  depth  spin     arc    top  bottom   pan   tilt  roll  change   wait
+              mm     mm                  rpm     rpm   deg    deg   deg       s      s
+       1       0     50  none     -
+       2       0    900  top:30   high  3197     797  0.00  19.93     0   0.743      -
+       3       0   1300  top:110  -
+       4     762    900  none     -
+       5       0    350  back:35  low    -47    2753  0.00  20.45     0   0.724  0.124
+       6       0     50  none     -
+
+    No setting for shot 1: none of the three arcs over the net comes down there.
+    No setting for shot 3: the wheels can't run fast enough for this much spin on any of the three arcs.
+    No setting for shot 4: the spot is so near an edge that the ball might miss the table.
+    No setting for shot 6: none of the three arcs over the net comes down there.
+
+    Drill
+
+    shot   time  speed  across  depth  off by  note
+              s    m/s      mm     mm      mm
+       1      -      -       -      -       -  skipped, as it has no setting
+       2  1.100   6.27       0    900       0
+       3      -      -       -      -       -  skipped, as it has no setting
+       4      -      -       -      -       -  skipped, as it has no setting
+       5  1.824   4.25       0    352       2  waited 0.124 s for the wheels
+       6      -      -       -      -       -  skipped, as it has no setting
+
+    ############### net ###############
+     |               :               |
+     |               :               |
+     |               :               |
+     |               o               |
+     |               :               |
+     |               :               |
+     |               :               |
+     |               :               |
+     |               :               |
+     |               o               |
+     |               :               |
+     |               :               |
+     |               :               |
+     |               :               |
+     +-------------------------------+
+
+    Threw 2 of 6 shots in 1.824 s. 1 had to wait, for 0.124 s in all.
+    """
+  expect_output("", input, output, exit_code: 1)
+}
+
+test "skipped intervals add up to more than the longest one" with scenarios {
+  input = """
+    0 900 top:100 4294967.295
+    0 100 none 4294967.295
+    0 900 right:20 0
+    """
+  output = """
+    Plan for 3 shots
+
+    shot  across  depth  spin      arc   top  bottom    pan  tilt  roll  change  wait
+              mm     mm                  rpm     rpm    deg   deg   deg       s     s
+       1       0    900  top:100   -
+       2       0    100  none      -
+       3       0    900  right:20  low  3544    1944  -3.54  3.47    90   0.866     -
+
+    No setting for shot 1: the wheels can't run fast enough for this much spin on any of the three arcs.
+    No setting for shot 2: none of the three arcs over the net comes down there.
+
+    Drill
+
+    shot         time  speed  across  depth  off by  note
+                    s    m/s      mm     mm      mm
+       1            -      -       -      -       -  skipped, as it has no setting
+       2            -      -       -      -       -  skipped, as it has no setting
+       3  8589934.590   8.62       0    900       0
+
+    ############### net ###############
+     |               :               |
+     |               :               |
+     |               :               |
+     |               :               |
+     |               :               |
+     |               :               |
+     |               :               |
+     |               :               |
+     |               :               |
+     |               o               |
+     |               :               |
+     |               :               |
+     |               :               |
+     |               :               |
+     +-------------------------------+
+
+    Threw 1 of 3 shots in 8589934.590 s. None had to wait.
+    """
+  expect_output("", input, output, exit_code: 1)
 }

@@ -4,13 +4,24 @@
 // time that a change of spin takes depends on the arcs on both sides of it.
 
 import ./drill { Shot }
-import ./machine { Changeover, Machine }
+import ./machine { Changeover, Machine, Millis }
 import ./solver { Obstacle, Setting, Solution }
 
 // The changeover is a forecast, which supposes that the last ball left exactly on its setting.
 pub type Action = throw(Setting, Changeover) | skip(Obstacle)
 
-pub data Step { shot: Shot, action: Action }
+// A shot is due this long after the last ball, or after the start if there was none.
+pub data Step { shot: Shot, due_ms: Millis, action: Action }
+
+// Whether each shot is due after its own interval and those of the shots skipped just before it.
+pub spec fn keeps_intervals(steps: [Step]) -> Bool {
+  every i, step in steps { step.due_ms == skipped_ms(steps, i) + step.shot.interval_ms }
+}
+
+// The time that skipped shots pass on to the step at this position.
+pub spec fn skipped_ms(steps: [Step], at: Int) -> Int {
+  if steps.get(at - 1) is some(before) and before.action is :skip(_) { before.due_ms } else { 0 }
+}
 
 // The best way found to reach one setting of a shot: from which setting of the last shot that's
 // thrown, and how long that change takes.
@@ -26,6 +37,7 @@ pub fn plan(shots: [Shot]) -> List<Step> {
   claim terminates
   claim result.size == shots.size
   claim every i, step in result { step.shot == shots[i] }
+  claim keeps_intervals(result)
 
   // A shot is skipped only if the solver found nothing, and otherwise gets one of its own settings.
   claim every step in result {
@@ -38,7 +50,8 @@ pub fn plan(shots: [Shot]) -> List<Step> {
   }
 
   solutions = shots.map(shot => solver.solve(shot.spot, shot.spin))
-  choices = choose(shots, solutions)
+  due_ms = due_times(shots, solutions)
+  choices = choose(solutions, due_ms)
   var steps = List<Step>()
   for i, shot in shots {
     action: Action = match solutions[i] {
@@ -49,32 +62,44 @@ pub fn plan(shots: [Shot]) -> List<Step> {
       :not_found(obstacle) => :skip(obstacle)
     }
 
-    steps.push(Step { shot, action })
+    steps.push(Step { shot, due_ms: due_ms[i], action })
   }
 
   steps
+}
+
+// A shot with no setting passes its time on to the next one.
+fn due_times(shots: [Shot], solutions: [Solution]) -> List<Millis> {
+  var times = List<Millis>(), due_ms = 0
+  for i, shot in shots {
+    due_ms += shot.interval_ms
+    times.push(due_ms)
+    if solutions[i] is :found(_) { due_ms = 0 }
+  }
+
+  times
 }
 
 data Choice { setting: Size, changeover: Changeover }
 
 // Finds the cheapest route through the shots' settings. It goes forward, keeping the best route to
 // each setting of the latest shot, and then follows the links back from the best of the last.
-fn choose(shots: [Shot], solutions: [Solution]) -> List<Choice?> {
+fn choose(solutions: [Solution], due_ms: [Millis]) -> List<Choice?> {
   var routes: List<Route> = [Route { machine: Machine.new(), wait_ms: 0, height: 0 }]
   var links = List<List<Link>>()
-  for i, shot in shots {
-    :found(settings) = solutions[i] else {
+  for i, solution in solutions {
+    :found(settings) = solution else {
       links.push([])
       continue
     }
 
-    best = settings.map(setting => best_route(routes, setting, shot.interval_ms))
+    best = settings.map(setting => best_route(routes, setting, due_ms[i]))
     routes = best.map(((route, _)) => route)
     links.push(best.map(((_, link)) => link))
   }
 
   var setting = routes.find_min_by(route => route.cost()) else panic("there's always a route")
-  var choices: List<Choice?> = List.filled(shots.size, none)
+  var choices: List<Choice?> = List.filled(solutions.size, none)
   for i, shot_links in reverse links {
     if shot_links.is_empty() { continue }
     link = shot_links[setting]
@@ -86,13 +111,13 @@ fn choose(shots: [Shot], solutions: [Solution]) -> List<Choice?> {
 }
 
 // Extends each route to this setting, and returns the cheapest.
-fn best_route(routes: [Route], setting: Setting, interval_ms: u32) -> (Route, Link) {
+fn best_route(routes: [Route], setting: Setting, due_ms: Millis) -> (Route, Link) {
   extended = List.filled_by(routes.size, from => {
     var machine = copy routes[from].machine
     changeover = machine.change_to(setting.pose)
     route = Route {
       machine: Machine.after_ball(setting.pose),
-      wait_ms: routes[from].wait_ms + changeover.wait_ms(interval_ms),
+      wait_ms: routes[from].wait_ms + changeover.wait_ms(due_ms),
       height: routes[from].height + setting.arc.clearance_mm,
     }
 

@@ -18,30 +18,43 @@ test "in a hurry, topspin is thrown higher so that the top wheel has less to cha
 }
 
 test "a shot with no setting keeps its place, and the others are planned around it" {
-  expect arcs_for("0 0 none 1\n0 800 back:40 2\n0 0 none 9\n0 800 top:40 0.9\n0 0 none 1")
+  expect arcs_for("0 0 none 1\n0 800 back:40 2\n0 0 none 0\n0 800 top:40 0.9\n0 0 none 1")
     == [none, :low, none, :medium, none]
   expect arcs_for("0 0 none 1") == [none]
   expect plan([]).is_empty()
 }
 
-// The total wait and the total height of the arcs, if these shots are thrown with these settings.
-fn cost_of(throws: [(Shot, Setting)]) -> (Int, Int) {
-  var machine = Machine.new(), wait_ms = 0, height = 0
-  for (shot, setting) in throws {
-    wait_ms += max(0, machine.change_to(setting.pose).ms - Int(shot.interval_ms))
+test "the machine has a skipped shot's time to get ready in" {
+  expect arcs_for("0 800 back:40 2\n0 0 none 9\n0 800 top:40 0.9") == [:low, none, :low]
+}
+
+// The total wait and the total height of the arcs, if each shot is thrown with its setting, or
+// skipped if it has none.
+fn cost_of(shots: [Shot], settings: [Setting?]) -> (Int, Int) {
+  var machine = Machine.new(), wait_ms = 0, height = 0, spare_ms = 0
+  for i, shot in shots {
+    spare_ms += shot.interval_ms
+    setting = settings[i] else continue
+    wait_ms += max(0, machine.change_to(setting.pose).ms - spare_ms)
     height += setting.arc.clearance_mm
     machine = Machine.after_ball(setting.pose)
+    spare_ms = 0
   }
 
   (wait_ms, height)
 }
 
 // Tries every combination of settings.
-fn lowest_cost(so_far: List<(Shot, Setting)>, rest: [Shot]) -> (Int, Int) {
-  shot = rest.first() else return cost_of(so_far)
-  :found(settings) = solver.solve(shot.spot, shot.spin) else return lowest_cost(so_far, rest[1..])
-  costs = settings.map(setting => lowest_cost(so_far + [(shot, setting)], rest[1..]))
+fn lowest_cost(shots: [Shot], so_far: List<Setting?>) -> (Int, Int) {
+  shot = shots.get(so_far.size) else return cost_of(shots, so_far)
+  solution = solver.solve(shot.spot, shot.spin)
+  :found(settings) = solution else return lowest_cost(shots, so_far + [none])
+  costs = settings.map(setting => lowest_cost(shots, so_far + [some(setting)]))
   costs.min() else panic("no settings")
+}
+
+fn Step.setting(self) -> Setting? {
+  if @action is :throw(setting, _) { setting } else { none }
 }
 
 test "no other choice of arcs waits less, or waits as little and is lower" (seed: u32) {
@@ -52,9 +65,5 @@ test "no other choice of arcs waits less, or waits as little and is lower" (seed
     interval_ms: u32(400 + rng.below(900)),
   })
 
-  throws = plan(shots).filter_map(step => {
-    if step.action is :throw(setting, _) { some((step.shot, setting)) } else { none }
-  })
-
-  expect cost_of(throws) == lowest_cost([], shots)
+  expect cost_of(shots, plan(shots).map(step => step.setting())) == lowest_cost(shots, [])
 }

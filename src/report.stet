@@ -3,7 +3,7 @@
 import ./drill { Seconds, Shot }
 import ./fixed { Vector, degree }
 import ./flight { is_in_play, meter, millimeter }
-import ./machine { Changeover }
+import ./machine { Changeover, Millis }
 import ./planner { Step }
 import ./pose { rpm }
 import ./session { Entry, Throw }
@@ -110,13 +110,13 @@ fn plan_row(number: Int, step: Step) -> List<Text> {
     shot.spin.label(),
   ]
   match step.action {
-    :throw(setting, changeover) => asked + setting_cells(setting, changeover, shot.interval_ms)
+    :throw(setting, changeover) => asked + setting_cells(setting, changeover, step.due_ms)
     :skip(_) => asked + ["-"]
   }
 }
 
-fn setting_cells(setting: Setting, changeover: Changeover, interval_ms: u32) -> List<Text> {
-  wait_ms = changeover.wait_ms(interval_ms)
+fn setting_cells(setting: Setting, changeover: Changeover, due_ms: Millis) -> List<Text> {
+  wait_ms = changeover.wait_ms(due_ms)
   [
     setting.arc.name,
     whole(setting.pose.top, rpm),

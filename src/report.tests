@@ -27,6 +27,10 @@ test "a thrown ball's row, with the shortest wait" {
     == ["7", "1.001", "6.28", "-97", "896", "5", "waited 0.001 s for the feeder"]
 }
 
+test "a time is shown in full, however long it is" {
+  expect drill_row(7, thrown(1 << 62, 0))[1] == "4611686018427387.904"
+}
+
 test summary {
   [thrown(1000, 0)]                => "Threw 1 of 1 shot in 1.000 s. None had to wait.\n"
   [skipped(0)]                     => "Threw 0 of 1 shot in 0.000 s. None had to wait.\n"
@@ -36,7 +40,7 @@ test summary {
 fn planned_row(change_ms: Int) -> Text {
   changeover = Changeover { ms: change_ms, slowest: :head }
   action = planner.Action.throw(Setting { arc: :high, pose: shot_pose }, changeover)
-  plan_row(7, Step { shot, action }).join(" ")
+  plan_row(7, Step { shot, due_ms: 1000, action }).join(" ")
 }
 
 test planned_row {
@@ -45,7 +49,7 @@ test planned_row {
 }
 
 test "a plan gives the reason for each shot that has no setting" {
-  steps = Obstacle.all.map(obstacle => Step { shot, action: :skip(obstacle) })
+  steps = Obstacle.all.map(obstacle => Step { shot, due_ms: 1000, action: :skip(obstacle) })
   expect plan_text(steps).lines()[7..] == [
     "",
     "No setting for shot 1: the wheels can't run fast enough for this much spin on any of the three arcs.",

@@ -3,7 +3,7 @@
 import ./court { Spot }
 import ./drill { Shot }
 import ./flight { Flight, fly, is_in_play, millimeter }
-import ./machine { Machine, Part, holdup_at, is_within_tolerance }
+import ./machine { Machine, Millis, Part, holdup_at, is_within_tolerance }
 import ./motion { pose_at }
 import ./planner { Step }
 import ./pose { Pose }
@@ -18,40 +18,53 @@ pub data Throw { pose: Pose, flight: Flight, wait_ms: Int, slowest: Part }
 
 pub type Outcome = thrown(Throw) | skipped(Obstacle)
 
-// The time is from the start of the drill. A shot that's skipped takes none.
+// The time is from the start of the drill. A shot that's skipped has the last ball's.
 pub data Entry { shot: Shot, at_ms: Int, outcome: Outcome }
 
 // Whether an entry is a true account of a step that began at this time, and after this ball.
 spec fn carries_out(entry: Entry, step: Step, start_ms: Int, last_ball: Pose?) -> Bool {
   entry.shot == step.shot and match step.action {
     :throw(setting, _) => entry.outcome is :thrown(throw)
-      and is_true_throw(throw, last_ball, setting.pose, step.shot)
-      and entry.at_ms == start_ms + step.shot.interval_ms + throw.wait_ms
+      and is_true_throw(throw, last_ball, setting.pose, step.shot.spot, step.due_ms)
+      and entry.at_ms == start_ms + step.due_ms + throw.wait_ms
     :skip(obstacle) => entry.outcome == :skipped(obstacle) and entry.at_ms == start_ms
   }
 }
 
-// Whether a machine that ran for just the interval and the wait had settled, and threw this ball.
-spec fn is_true_throw(throw: Throw, last_ball: Pose?, setting: Pose, shot: Shot) -> Bool {
+// Whether a machine that ran for just the due time and the wait had settled, and threw this ball.
+spec fn is_true_throw(
+  throw: Throw,
+  last_ball: Pose?,
+  setting: Pose,
+  spot: Spot,
+  due_ms: Int,
+) -> Bool {
   opaque
 
-  ms = shot.interval_ms + throw.wait_ms
+  ms = due_ms + throw.wait_ms
   throw.wait_ms >= 0
     and throw.pose == pose_at(last_ball, setting, ms)
     and throw.flight == fly(throw.pose.launch())
     and is_within_tolerance(throw.pose, setting)
     and holdup_at(last_ball, setting, ms) is none
-    and if throw.wait_ms > 0 { had_to_wait(last_ball, setting, shot, ms, throw.slowest) }
+    and if throw.wait_ms > 0 {
+      had_to_wait(last_ball, setting, spot, due_ms, ms, throw.slowest)
+    }
 }
 
-// Whether a ball couldn't have left any sooner after its interval, and this part was the last
-// reason.
-spec fn had_to_wait(last_ball: Pose?, setting: Pose, shot: Shot, ms: Int, slowest: Part) -> Bool {
-  slowest == part_to_blame(last_ball, setting, ms - 1)
-    and every earlier in Int(shot.interval_ms)..ms {
-      holdup_at(last_ball, setting, earlier) is not none
-        or would_miss(pose_at(last_ball, setting, earlier), shot.spot)
-    }
+// Whether a ball couldn't have left any sooner once it was due, and this part was the last reason.
+spec fn had_to_wait(
+  last_ball: Pose?,
+  setting: Pose,
+  spot: Spot,
+  due_ms: Int,
+  ms: Int,
+  slowest: Part,
+) -> Bool {
+  slowest == part_to_blame(last_ball, setting, ms - 1) and every earlier in due_ms..ms {
+    holdup_at(last_ball, setting, earlier) is not none
+      or would_miss(pose_at(last_ball, setting, earlier), spot)
+  }
 }
 
 // That's the part that isn't ready, or else the one that's still a little off its setting.
@@ -85,7 +98,15 @@ spec fn end_ms(entries: [Entry], count: Int) -> Int {
   if 0 < count <= entries.size { entries[count - 1].at_ms } else { 0 }
 }
 
+// All the intervals that the coach wrote for these shots, and all the waits that are shown.
+spec fn accounted_ms(entries: [Entry]) -> Int {
+  entries.sum(entry => {
+    entry.shot.interval_ms + if entry.outcome is :thrown(throw) { throw.wait_ms } else { 0 }
+  })
+}
+
 pub fn run(steps: [Step]) -> List<Entry> {
+  proved require planner.keeps_intervals(steps)
   proved require every step in steps {
     if step.action is :throw(setting, _) {
       solver.delivers(setting.pose, step.shot.spot, step.shot.spin)
@@ -98,6 +119,13 @@ pub fn run(steps: [Step]) -> List<Entry> {
     carries_out(entry, steps[i], end_ms(result, i), last_ball_in(result[..i]))
   }
 
+  // No interval is lost or counted twice, whichever shots are skipped, and no delay goes unshown.
+  claim every i, entry in result {
+    if entry.outcome is :thrown(throw) {
+      throw.wait_ms >= 0 and entry.at_ms == accounted_ms(result[..i + 1])
+    }
+  }
+
   // Every ball lands near its spot, from the pose that it really leaves with.
   claim every entry in result {
     if entry.outcome is :thrown(throw) { lands_near(throw.flight, entry.shot.spot) }
@@ -107,11 +135,12 @@ pub fn run(steps: [Step]) -> List<Entry> {
   for done, step in steps {
     invariant entries.size == done and clock_ms == end_ms(entries, done)
     invariant machine.elapsed_ms == 0 and machine.last_ball == last_ball_in(entries)
+    invariant clock_ms + planner.skipped_ms(steps, done) == accounted_ms(entries)
 
     outcome: Outcome = match step.action {
       :throw(setting, _) => {
-        throw = throw_ball(edit machine, setting.pose, step.shot)
-        clock_ms += step.shot.interval_ms + throw.wait_ms
+        throw = throw_ball(edit machine, setting.pose, step.shot.spot, step.due_ms)
+        clock_ms += step.due_ms + throw.wait_ms
         :thrown(throw)
       }
       :skip(obstacle) => :skipped(obstacle)
@@ -123,36 +152,36 @@ pub fn run(steps: [Step]) -> List<Entry> {
   entries
 }
 
-// The change starts as soon as the last ball has left. This one leaves when its interval is up or
-// the machine is ready, whichever is later.
-fn throw_ball(edit machine: Machine, setting: Pose, shot: Shot) -> Throw {
+// The change starts as soon as the last ball has left. This one leaves when it's due or the
+// machine is ready, whichever is later.
+fn throw_ball(edit machine: Machine, setting: Pose, spot: Spot, due_ms: Millis) -> Throw {
   proved require machine.elapsed_ms == 0
-  claim is_true_throw(result, old machine.last_ball, setting, shot)
-  claim result.pose == setting or lands_near(result.flight, shot.spot)
+  claim is_true_throw(result, old machine.last_ball, setting, spot, due_ms)
+  claim result.pose == setting or lands_near(result.flight, spot)
   claim machine.last_ball == result.pose and machine.elapsed_ms == 0
 
   changeover = machine.change_to(setting)
-  if changeover.ms < shot.interval_ms { machine.hold(shot.interval_ms - changeover.ms) }
+  if changeover.ms < due_ms { machine.hold(due_ms - changeover.ms) }
 
   // The solver's margin is an estimate, so the ball is flown from the real pose before it's let go.
   // One that would miss waits for the motors to get nearer its setting, which is known to be good.
   var flight = fly(machine.pose.launch()), slowest = changeover.slowest
-  while not is_close_enough(flight, shot.spot) and machine.moving_part() is some(part) {
+  while not is_close_enough(flight, spot) and machine.moving_part() is some(part) {
     decreases machine.gaps()
     invariant machine.last_ball == old machine.last_ball and machine.target == setting
-    invariant machine.unready_part() is none and machine.elapsed_ms >= shot.interval_ms
+    invariant machine.unready_part() is none and machine.elapsed_ms >= due_ms
     invariant flight == fly(machine.pose.launch())
-    invariant if machine.elapsed_ms > shot.interval_ms {
-      had_to_wait(machine.last_ball, setting, shot, machine.elapsed_ms, slowest)
+    invariant if machine.elapsed_ms > due_ms {
+      had_to_wait(machine.last_ball, setting, spot, due_ms, machine.elapsed_ms, slowest)
     }
 
-    prove would_miss(pose_at(machine.last_ball, setting, machine.elapsed_ms), shot.spot)
+    prove would_miss(pose_at(machine.last_ball, setting, machine.elapsed_ms), spot)
     machine.hold(1)
     flight = fly(machine.pose.launch())
     slowest = part
   }
 
-  wait_ms = machine.elapsed_ms - shot.interval_ms
+  wait_ms = machine.elapsed_ms - due_ms
   Throw { pose: machine.release(), flight, wait_ms, slowest }
 }
 

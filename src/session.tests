@@ -28,12 +28,21 @@ test "the first ball waits for the wheels to spin up" {
     and throw.slowest is :wheels
 }
 
-test "a skipped shot leaves no gap in the pace" {
-  expect times_for("0 900 none 1\n0 0 none 5\n0 900 none 1") == [1000, 1000, 2000]
+test "a skipped shot's interval goes to the next ball, and to no later one" {
+  expect times_for("0 900 none 1\n0 0 none 5\n0 900 none 1\n0 900 none 1")
+    == [1000, 1000, 7000, 8000]
 }
 
 test "the longest intervals add up" {
   expect times_for("0 900 none 4294967.295\n0 900 none 4294967.295") == [4294967295, 8589934590]
+}
+
+test "a ball can be due after millions of the longest intervals" {
+  step = planner.plan(drill.parse("0 900 none 1"))[0]
+  :throw(setting, _) = step.action else panic("no setting")
+  var machine = Machine.new()
+  throw = throw_ball(edit machine, setting.pose, step.shot.spot, 1 << 62)
+  expect throw.wait_ms == 0 and throw.pose == setting.pose
 }
 
 test "in a hurried drill, every ball is good and waits as the plan forecast" (seed: u32) {
@@ -52,13 +61,13 @@ test "in a hurried drill, every ball is good and waits as the plan forecast" (se
     expect (throw.flight.depth - entry.shot.spot.depth_mm * 1000).abs() <= 25_000
 
     // The last ball may have left up to a tolerance off its setting, which is a millisecond's move.
-    expect (throw.wait_ms - forecast.wait_ms(entry.shot.interval_ms)).abs() <= 1
+    expect (throw.wait_ms - forecast.wait_ms(steps[i].due_ms)).abs() <= 1
   }
 }
 
 test "a ball that would miss from within tolerance waits until it won't" {
   // The solver would refuse this setting, which is a millimeter from the end of the table.
-  shot = drill.parse("0 1369 none 0")[0]
+  spot = Spot { across_mm: 0, depth_mm: 1369 }
   goal = search.Goal { across: 0, depth: 1_369_000, clearance: 70_000, twist: 0, roll: 0 }
   setting = goal.pose(search.refine(goal, guesses.first_guess(goal, :low)).aim)
 
@@ -72,7 +81,7 @@ test "a ball that would miss from within tolerance waits until it won't" {
   expect fly(settled.pose.launch()).depth > 1_370_000
 
   var machine = Machine.after_ball(last_ball)
-  throw = throw_ball(edit machine, setting, shot)
+  throw = throw_ball(edit machine, setting, spot, due_ms: 0)
   expect throw.flight.is_good() and throw.pose != setting
   expect throw.wait_ms > settled_ms and throw.slowest == part
 }

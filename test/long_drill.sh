@@ -24,12 +24,14 @@ awk '
   started && /^ *[0-9]+ / {
     if ($1 != ++shots) refuse("out of order")
     if (/skipped/ != (shots in reported)) refuse("skipped and reported shots differ")
+    due += interval[shots]
     if (/skipped/) next
     thrown++
     if (/missed/ || ($4 - across[shots]) ^ 2 + ($5 - depth[shots]) ^ 2 > 25 ^ 2) refuse("off its spot")
     waited = /waited/ ? $8 : 0
-    if (($2 - last_time - interval[shots] - waited) ^ 2 > 0.0005 ^ 2) refuse("at the wrong time")
+    if (($2 - last_time - due - waited) ^ 2 > 0.0005 ^ 2) refuse("at the wrong time")
     last_time = $2
+    due = 0
   }
   END {
     if (refused) exit 1
