@@ -254,3 +254,92 @@ test "skipped intervals add up to more than the longest one" with scenarios {
     """
   expect_output("", input, output, exit_code: 1)
 }
+
+test "left and right in turn swap the wheels, and don't roll the head" with scenarios {
+  input = """
+    0 900 left:20 2
+    0 900 right:20 1
+    0 900 left:20 1
+    """
+  output = """
+    Plan for 3 shots
+
+    shot  across  depth  spin      arc   top  bottom    pan  tilt  roll  change  wait
+              mm     mm                  rpm     rpm    deg   deg   deg       s     s
+       1       0    900  left:20   low  3544    1944   3.54  3.47   -90   0.866     -
+       2       0    900  right:20  low  1944    3544  -3.54  3.47   -90   0.473     -
+       3       0    900  left:20   low  3544    1944   3.54  3.47   -90   0.473     -
+
+    Drill
+
+    shot   time  speed  across  depth  off by  note
+              s    m/s      mm     mm      mm
+       1  2.000   8.62       0    900       0
+       2  3.000   8.62       0    900       0
+       3  4.000   8.62       0    900       0
+
+    ############### net ###############
+     |               :               |
+     |               :               |
+     |               :               |
+     |               :               |
+     |               :               |
+     |               :               |
+     |               :               |
+     |               :               |
+     |               :               |
+     |               3               |
+     |               :               |
+     |               :               |
+     |               :               |
+     |               :               |
+     +-------------------------------+
+
+    Threw 3 of 3 shots in 4.000 s. None had to wait.
+    """
+  expect_output("", input, output, exit_code: 0)
+}
+
+test "a shortcut that gains nothing isn't taken" with scenarios {
+  input = """
+    0 900 left:20 2
+    0 900 right:20 2
+    0 900 none 2
+    0 900 left:20 2
+    """
+  output = """
+    Plan for 4 shots
+
+    shot  across  depth  spin      arc   top  bottom    pan  tilt  roll  change  wait
+              mm     mm                  rpm     rpm    deg   deg   deg       s     s
+       1       0    900  left:20   low  3544    1944   3.54  3.47   -90   0.866     -
+       2       0    900  right:20  low  3544    1944  -3.54  3.47    90   1.636     -
+       3       0    900  none      low  2740    2740   0.00  3.49     0   0.886     -
+       4       0    900  left:20   low  3544    1944   3.54  3.47   -90   0.886     -
+    """
+  expect_output("--plan", input, output, exit_code: 0)
+}
+
+test "arcs, shortcuts and a skipped shot's time are planned together" with scenarios {
+  input = """
+    0 900 left:20 2
+    0 50 none 1
+    0 900 right:20 1
+    0 900 left:20 0.4
+    0 900 top-left:20 0.6
+    """
+  output = """
+    Plan for 5 shots
+
+    shot  across  depth  spin         arc      top  bottom    pan   tilt  roll  change   wait
+              mm     mm                        rpm     rpm    deg    deg   deg       s      s
+       1       0    900  left:20      low     3544    1944   3.54   3.47   -90   0.866      -
+       2       0     50  none         -
+       3       0    900  right:20     medium  1288    2888  -4.14  11.75   -90   0.521      -
+       4       0    900  left:20      high    2609    1009   4.49  19.54   -90   0.456  0.056
+       5       0    900  top-left:20  low     3894    2294   2.33   3.60   -45   0.511      -
+
+    No setting for shot 2: none of the three arcs over the net comes down there.
+    """
+  expect_output("--plan", input, output, exit_code: 1)
+}

@@ -1,7 +1,8 @@
 // Chooses a setting for each shot, so that the whole drill waits as little as it can.
 //
 // A shot has a setting for each arc that can reach it, and a higher arc needs slower wheels. So the
-// time that a change of spin takes depends on the arcs on both sides of it.
+// time that a change of spin takes depends on the arcs on both sides of it. It depends on shortcuts
+// in the same way, since they give the same ball from another roll of the head.
 
 import ./drill { Shot }
 import ./machine { Changeover, Machine, Millis }
@@ -27,11 +28,12 @@ pub spec fn skipped_ms(steps: [Step], at: Int) -> Int {
 // thrown, and how long that change takes.
 data Link { from: Size, changeover: Changeover }
 
-// Where a series of choices leaves the machine. Less waiting wins, and then lower arcs.
-type Route { machine: Machine, wait_ms: Int, height: Int }
+// Where a series of choices leaves the machine. Less waiting wins, then lower arcs, and then rolls
+// that are nearer the usual ones.
+type Route { machine: Machine, wait_ms: Int, height: Int, roll_offset: Int }
   claim @machine.elapsed_ms == 0
 
-fn Route.cost(self) -> (Int, Int) { (@wait_ms, @height) }
+fn Route.cost(self) -> (Int, Int, Int) { (@wait_ms, @height, @roll_offset) }
 
 pub fn plan(shots: [Shot]) -> List<Step> {
   claim terminates
@@ -85,7 +87,9 @@ data Choice { setting: Size, changeover: Changeover }
 // Finds the cheapest route through the shots' settings. It goes forward, keeping the best route to
 // each setting of the latest shot, and then follows the links back from the best of the last.
 fn choose(solutions: [Solution], due_ms: [Millis]) -> List<Choice?> {
-  var routes: List<Route> = [Route { machine: Machine.new(), wait_ms: 0, height: 0 }]
+  var routes: List<Route> = [
+    Route { machine: Machine.new(), wait_ms: 0, height: 0, roll_offset: 0 },
+  ]
   var links = List<List<Link>>()
   for i, solution in solutions {
     :found(settings) = solution else {
@@ -119,6 +123,7 @@ fn best_route(routes: [Route], setting: Setting, due_ms: Millis) -> (Route, Link
       machine: Machine.after_ball(setting.pose),
       wait_ms: routes[from].wait_ms + changeover.wait_ms(due_ms),
       height: routes[from].height + setting.arc.clearance_mm,
+      roll_offset: routes[from].roll_offset + setting.roll_offset,
     }
 
     (route, Link { from, changeover })

@@ -28,24 +28,25 @@ test "the machine has a skipped shot's time to get ready in" {
   expect arcs_for("0 800 back:40 2\n0 0 none 9\n0 800 top:40 0.9") == [:low, none, :low]
 }
 
-// The total wait and the total height of the arcs, if each shot is thrown with its setting, or
-// skipped if it has none.
-fn cost_of(shots: [Shot], settings: [Setting?]) -> (Int, Int) {
-  var machine = Machine.new(), wait_ms = 0, height = 0, spare_ms = 0
+// The total wait, the total height of the arcs and the total degrees from the usual rolls, if each
+// shot is thrown with its setting, or skipped if it has none.
+fn cost_of(shots: [Shot], settings: [Setting?]) -> (Int, Int, Int) {
+  var machine = Machine.new(), wait_ms = 0, height = 0, degrees = 0, spare_ms = 0
   for i, shot in shots {
     spare_ms += shot.interval_ms
     setting = settings[i] else continue
     wait_ms += max(0, machine.change_to(setting.pose).ms - spare_ms)
     height += setting.arc.clearance_mm
+    degrees += (setting.pose.roll / 1000 - shot.spin.kind.roll_degrees).abs()
     machine = Machine.after_ball(setting.pose)
     spare_ms = 0
   }
 
-  (wait_ms, height)
+  (wait_ms, height, degrees)
 }
 
 // Tries every combination of settings.
-fn lowest_cost(shots: [Shot], so_far: List<Setting?>) -> (Int, Int) {
+fn lowest_cost(shots: [Shot], so_far: List<Setting?>) -> (Int, Int, Int) {
   shot = shots.get(so_far.size) else return cost_of(shots, so_far)
   solution = solver.solve(shot.spot, shot.spin)
   :found(settings) = solution else return lowest_cost(shots, so_far + [none])
@@ -57,7 +58,7 @@ fn Step.setting(self) -> Setting? {
   if @action is :throw(setting, _) { setting } else { none }
 }
 
-test "no other choice of arcs waits less, or waits as little and is lower" (seed: u32) {
+test "no other choice of arcs and shortcuts is better" (seed: u32) {
   var rng = random.new(seed)
   shots = List.filled_by(4, _ => Shot {
     spot: Spot { across_mm: rng.below(1525) - 762, depth_mm: rng.below(1371) },

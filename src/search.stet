@@ -6,7 +6,7 @@ import ./flight { fly, millimeter }
 import ./pose { Pose, max_pan, max_tilt, max_wheel_speed, min_tilt, rpm }
 
 // A search ends when the landing and the height over the net are both this close.
-const accuracy = millimeter
+pub const accuracy = millimeter
 
 pub const min_drive = 300 * rpm
 const max_rounds = 30

@@ -2,13 +2,15 @@
 
 import ./court { Spot }
 import ./drill { Spin }
-import ./fixed { degree }
+import ./fixed { cos, degree, sin }
 import ./flight { Flight, fly, is_in_play, millimeter }
 import ./guesses { Arc }
 import ./pose { Pose, angle_tolerance, max_tilt, rpm, wheel_tolerance }
 import ./search { Goal, Twist }
 
-pub data Setting { arc: Arc, pose: Pose }
+// The offset is the angle between the pose's roll and its spin's usual one, so it's 0 unless the
+// setting is a shortcut.
+pub data Setting { arc: Arc, pose: Pose, roll_offset: Int = 0 }
 
 // Only three arcs are tried, so a reason can't say that there's no flight at all.
 pub table Obstacle | message: Str {
@@ -17,24 +19,46 @@ pub table Obstacle | message: Str {
   too_near_edge    | "the spot is so near an edge that the ball might miss the table"
 }
 
-// The settings are in order from the lowest arc to the highest.
+// The settings are in order from the lowest arc to the highest, each followed by its shortcuts.
 pub type Solution = found(List<Setting>) | not_found(Obstacle)
 
 // Whether the machine can take this pose, and it gives the ball this spin and lands it on the table
 // within a millimeter of the spot each way.
 pub spec fn delivers(pose: Pose, spot: Spot, spin: Spin) -> Bool {
   flown = fly(pose.launch())
-  direction = if spin.kind.is_backward { -1 } else { 1 }
   pose.top.abs() <= 6000 * rpm
     and pose.bottom.abs() <= 6000 * rpm
     and -40 * degree <= pose.pan <= 40 * degree
     and -20 * degree <= pose.tilt <= 55 * degree
-    and pose.top - pose.bottom == direction * spin.turns_per_second * 80 * rpm
-    and pose.roll == spin.kind.roll_degrees * degree
+    and -90 * degree <= pose.roll <= 90 * degree
+    and is_set_for(pose, spin)
     and is_in_play(flown)
     and -1000 <= flown.across - spot.across_mm * 1000 <= 1000
     and -1000 <= flown.depth - spot.depth_mm * 1000 <= 1000
 }
+
+// Whether a pose has the wheel difference and the roll for this spin, or for a shortcut to it.
+spec fn is_set_for(pose: Pose, spin: Spin) -> Bool {
+  difference = pose.top - pose.bottom
+  (difference == usual_difference(spin) and pose.roll == usual_roll(spin))
+    or (spin.kind is :left | :right
+      and difference == -usual_difference(spin)
+      and pose.roll == -usual_roll(spin))
+}
+
+// Whether a pose gives a ball as much topspin and as much sidespin as the usual one for this spin.
+spec fn gives_spin(pose: Pose, spin: Spin) -> Bool {
+  difference = pose.top - pose.bottom
+  difference * cos(pose.roll) == usual_difference(spin) * cos(usual_roll(spin))
+    and difference * sin(pose.roll) == usual_difference(spin) * sin(usual_roll(spin))
+}
+
+spec fn usual_difference(spin: Spin) -> Int {
+  direction = if spin.kind.is_backward { -1 } else { 1 }
+  direction * spin.turns_per_second * 80 * rpm
+}
+
+spec fn usual_roll(spin: Spin) -> Int { spin.kind.roll_degrees * degree }
 
 // Whether a ball lands a millimeter inside the table's edges, even after adding up how far the
 // tolerance of each wheel and each angle would move it.
@@ -60,6 +84,11 @@ pub fn solve(spot: Spot, spin: Spin) -> Solution {
     every setting in settings { keeps_margin(setting.pose) }
   }
 
+  // No shortcut changes the spin that the ball gets.
+  claim if result is :found(settings) {
+    every setting in settings { gives_spin(setting.pose, spin) }
+  }
+
   var settings = List<Setting>(), obstacle = Obstacle.out_of_reach
   for arc in Arc.all {
     pose = solve_arc(spot, spin, arc) catch met {
@@ -70,6 +99,10 @@ pub fn solve(spot: Spot, spin: Spin) -> Solution {
     }
 
     settings.push(Setting { arc, pose })
+    for shortcut in shortcuts(pose, spin) {
+      if not passes_checks(shortcut, spot) { continue }
+      settings.push(Setting { arc, pose: shortcut, roll_offset: (shortcut.roll - pose.roll).abs() })
+    }
   }
 
   if settings.is_empty() { :not_found(obstacle) } else { :found(settings) }
@@ -91,6 +124,23 @@ fn solve_arc(spot: Spot, spin: Spin, arc: Arc) -> Pose {
   if not flown.clears_net() { fail Obstacle.out_of_reach }
   if not has_margin(pose, flown) { fail Obstacle.too_near_edge }
   pose
+}
+
+// Returns the other poses that throw the same ball, and so may save the head a roll.
+fn shortcuts(pose: Pose, spin: Spin) -> List<Pose> {
+  if spin.kind is :left | :right {
+    [Pose { ..pose, top: pose.bottom, bottom: pose.top, roll: -pose.roll }]
+  } else {
+    []
+  }
+}
+
+// A shortcut needs a margin of its own, since the tolerances may move its ball in other directions.
+fn passes_checks(shortcut: Pose, spot: Spot) -> Bool {
+  flown = fly(shortcut.launch())
+  (flown.across - spot.across_mm * millimeter).abs() <= search.accuracy
+    and (flown.depth - spot.depth_mm * millimeter).abs() <= search.accuracy
+    and has_margin(shortcut, flown)
 }
 
 // Returns none if the spin alone would take all of the wheels' speed.

@@ -100,6 +100,40 @@ test "a spin curves the ball the way that its name says" {
   expect (pose.top < pose.bottom) == kind.word.contains("back")
 }
 
+fn poses_on(arc: Arc, spot: Spot, spin: Spin) -> List<Pose> {
+  :found(settings) = solve(spot, spin) else return []
+  settings.filter(setting => setting.arc == arc).map(setting => setting.pose)
+}
+
+// An arc offers its own setting, and then each shortcut to it that has a margin.
+fn expect_shortcuts(arc: Arc, spot: Spot, spin: Spin) {
+  usual = solve_arc(spot, spin, arc) catch _ {
+    expect poses_on(arc, spot, spin).is_empty()
+    return
+  }
+
+  swapped = Pose { ..usual, top: usual.bottom, bottom: usual.top }
+  others: List<Pose> = match spin.label().cut(':').0 {
+    "left" => [Pose { ..swapped, roll: 90 * degree }]
+    "right" => [Pose { ..swapped, roll: -90 * degree }]
+    else => []
+  }
+
+  flown = fly(usual.launch())
+  expect others.all(other => fly(other.launch()) == flown)
+  expect poses_on(arc, spot, spin) == [usual] + others.filter(other => has_margin(other, flown))
+}
+
+test "a setting offers just its spin's shortcuts, and they fly exactly as it does" (
+  arc: Arc,
+  spot: Spot,
+  rate: u8,
+) {
+  for kind in SpinKind.all {
+    expect_shortcuts(arc, spot, Spin { kind, turns_per_second: 1 + u16(rate) / 2 })
+  }
+}
+
 // Flies the ball with each of the five parts at each end of its tolerance.
 fn expect_good_at_every_extreme(spot: Spot, spin: Spin) {
   :found(settings) = solve(spot, spin) else return
