@@ -343,3 +343,99 @@ test "arcs, shortcuts and a skipped shot's time are planned together" with scena
     """
   expect_output("--plan", input, output, exit_code: 1)
 }
+
+test "a ball with no spin rolls only as far from 0 as it must" with scenarios {
+  input = """
+    0 900 left:20 2
+    0 900 none 0.6
+    0 900 left:20 0.6
+    """
+  output = """
+    Plan for 3 shots
+
+    shot  across  depth  spin     arc   top  bottom   pan  tilt  roll  change  wait
+              mm     mm                 rpm     rpm   deg   deg   deg       s     s
+       1       0    900  left:20  low  3544    1944  3.54  3.47   -90   0.866     -
+       2       0    900  none     low  2740    2740  0.00  3.49   -45   0.511     -
+       3       0    900  left:20  low  3544    1944  3.54  3.47   -90   0.511     -
+
+    Drill
+
+    shot   time  speed  across  depth  off by  note
+              s    m/s      mm     mm      mm
+       1  2.000   8.62       0    900       0
+       2  2.600   8.61       0    900       0
+       3  3.200   8.62       0    900       0
+
+    ############### net ###############
+     |               :               |
+     |               :               |
+     |               :               |
+     |               :               |
+     |               :               |
+     |               :               |
+     |               :               |
+     |               :               |
+     |               :               |
+     |               3               |
+     |               :               |
+     |               :               |
+     |               :               |
+     |               :               |
+     +-------------------------------+
+
+    Threw 3 of 3 shots in 3.200 s. None had to wait.
+    """
+  expect_output("", input, output, exit_code: 0)
+}
+
+test "the head stays rolled through right, none and left" with scenarios {
+  input = """
+    -300 500 right:15 2
+    -300 500 none 0.45
+    300 500 left:15 0.5
+    300 500 none 0.45
+    0 500 back-left:15 0.7
+    """
+  output = """
+    Plan for 5 shots
+
+    shot  across  depth  spin          arc   top  bottom     pan   tilt  roll  change  wait
+              mm     mm                      rpm     rpm     deg    deg   deg       s     s
+       1    -300    500  right:15      low  2405    1205  -12.25  11.83    90   0.866     -
+       2    -300    500  none          low  1807    1807   -9.11  11.72    90   0.400     -
+       3     300    500  left:15       low  1205    2405   12.25  11.83    90   0.400     -
+       4     300    500  none          low  1807    1807    9.11  11.72    90   0.400     -
+       5       0    500  back-left:15  low  1088    2288    2.28  11.89    45   0.511     -
+
+    Drill
+
+    shot   time  speed  across  depth  off by  note
+              s    m/s      mm     mm      mm
+       1  2.000   5.67    -300    501       1
+       2  2.450   5.68    -300    500       0
+       3  2.950   5.67     300    501       1
+       4  3.400   5.68     300    500       0
+       5  4.100   5.30       0    500       0
+
+    ############### net ###############
+     |               :               |
+     |               :               |
+     |               :               |
+     |               :               |
+     |               :               |
+     |         2     o     2         |
+     |               :               |
+     |               :               |
+     |               :               |
+     |               :               |
+     |               :               |
+     |               :               |
+     |               :               |
+     |               :               |
+     +-------------------------------+
+
+    Threw 5 of 5 shots in 4.100 s. None had to wait.
+    """
+  expect_output("", input, output, exit_code: 0)
+}

@@ -58,13 +58,38 @@ fn Step.setting(self) -> Setting? {
   if @action is :throw(setting, _) { setting } else { none }
 }
 
-test "no other choice of arcs and shortcuts is better" (seed: u32) {
+// Nearly half of the shots have shortcuts, and some are too near the net for a setting.
+fn random_shots(count: Int, seed: u32) -> List<Shot> {
   var rng = random.new(seed)
-  shots = List.filled_by(4, _ => Shot {
+  List.filled_by(count, _ => Shot {
     spot: Spot { across_mm: rng.below(1525) - 762, depth_mm: rng.below(1371) },
-    spin: Spin { kind: SpinKind.all[rng.below(8)], turns_per_second: u16(rng.below(80)) },
+    spin: if rng.below(4) == 0 {
+      drill.no_spin
+    } else {
+      Spin { kind: SpinKind.all[rng.below(8)], turns_per_second: u16(rng.below(80)) }
+    },
     interval_ms: u32(400 + rng.below(900)),
   })
+}
 
+test "no other choice of arcs and shortcuts is better" (seed: u32) {
+  set_time_limit(120s)
+  shots = random_shots(4, seed)
   expect cost_of(shots, plan(shots).map(step => step.setting())) == lowest_cost(shots, [])
+}
+
+test "a long drill never waits longer than it would without shortcuts" (seed: u32) {
+  shots = random_shots(30, seed)
+  usual: List<Solution> = shots.map(shot => match solver.solve(shot.spot, shot.spin) {
+    :found(settings) => :found(settings.filter(setting => setting.roll_offset == 0))
+    :not_found(obstacle) => :not_found(obstacle)
+  })
+
+  choices = choose(usual, due_times(shots, usual))
+  without: List<Setting?> = List.filled_by(shots.size, i => {
+    :found(settings) = usual[i] else return none
+    settings[(try choices[i]).setting]
+  })
+
+  expect cost_of(shots, plan(shots).map(step => step.setting())) <= cost_of(shots, without)
 }

@@ -49,7 +49,11 @@ test "in a hurried drill, every ball is good and waits as the plan forecast" (se
   var rng = random.new(seed)
   steps = planner.plan(List.filled_by(8, _ => Shot {
     spot: Spot { across_mm: rng.below(1525) - 762, depth_mm: rng.below(1371) },
-    spin: Spin { kind: SpinKind.all[rng.below(8)], turns_per_second: u16(rng.below(110)) },
+    spin: if rng.below(4) == 0 {
+      drill.no_spin
+    } else {
+      Spin { kind: SpinKind.all[rng.below(8)], turns_per_second: u16(rng.below(110)) }
+    },
     interval_ms: u32(rng.below(1500)),
   }))
 

@@ -44,6 +44,7 @@ spec fn is_set_for(pose: Pose, spin: Spin) -> Bool {
     or (spin.kind is :left | :right
       and difference == -usual_difference(spin)
       and pose.roll == -usual_roll(spin))
+    or (spin.turns_per_second == 0 and difference == 0 and pose.roll.abs() is 45_000 | 90_000)
 }
 
 // Whether a pose gives a ball as much topspin and as much sidespin as the usual one for this spin.
@@ -128,7 +129,9 @@ fn solve_arc(spot: Spot, spin: Spin, arc: Arc) -> Pose {
 
 // Returns the other poses that throw the same ball, and so may save the head a roll.
 fn shortcuts(pose: Pose, spin: Spin) -> List<Pose> {
-  if spin.kind is :left | :right {
+  if spin == drill.no_spin {
+    [-90, -45, 45, 90].map(degrees => Pose { ..pose, roll: degrees * degree })
+  } else if spin.kind is :left | :right {
     [Pose { ..pose, top: pose.bottom, bottom: pose.top, roll: -pose.roll }]
   } else {
     []

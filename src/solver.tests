@@ -116,6 +116,7 @@ fn expect_shortcuts(arc: Arc, spot: Spot, spin: Spin) {
   others: List<Pose> = match spin.label().cut(':').0 {
     "left" => [Pose { ..swapped, roll: 90 * degree }]
     "right" => [Pose { ..swapped, roll: -90 * degree }]
+    "none" => [-90_000, -45_000, 45_000, 90_000].map(roll => Pose { ..usual, roll })
     else => []
   }
 
@@ -129,9 +130,18 @@ test "a setting offers just its spin's shortcuts, and they fly exactly as it doe
   spot: Spot,
   rate: u8,
 ) {
+  expect_shortcuts(arc, spot, drill.no_spin)
   for kind in SpinKind.all {
     expect_shortcuts(arc, spot, Spin { kind, turns_per_second: 1 + u16(rate) / 2 })
   }
+}
+
+test "beside a sideline, a shortcut is refused if it has no margin of its own" {
+  // Once the head is rolled, the wheels' tolerance is sidespin.
+  spot = Spot { across_mm: 756, depth_mm: 800 }
+  expect Arc.all.any(arc => 0 < poses_on(arc, spot, drill.no_spin).size < 5)
+  for arc in Arc.all { expect_shortcuts(arc, spot, drill.no_spin) }
+  expect_good_at_every_extreme(spot, drill.no_spin)
 }
 
 // Flies the ball with each of the five parts at each end of its tolerance.
@@ -162,7 +172,7 @@ test "within tolerance, a ball is good and near its spot" (spot: Spot, kind: Spi
 
 test "within tolerance, a ball is good even beside an edge or the net" {
   set_time_limit(120s)
-  spin = Spin { kind: each(:top, :back, :right, :back_left), turns_per_second: each(10, 60) }
+  spin = Spin { kind: each(:top, :back, :right, :back_left), turns_per_second: each(0, 10, 60) }
   for inset in 0..24 by 2 {
     expect_good_at_every_extreme(Spot { across_mm: 762 - inset, depth_mm: 1000 }, spin)
     expect_good_at_every_extreme(Spot { across_mm: -700, depth_mm: 1370 - inset }, spin)
