@@ -180,6 +180,23 @@ pub fn Machine.change_to(edit self, setting: Pose) -> Changeover {
   changeover
 }
 
+// Works out what `change_to` would return just after this ball, or at the start if there's none. It
+// doesn't run the machine, since a plan compares up to 225 changes for each shot.
+pub fn forecast(last_ball: Pose?, setting: Pose) -> Changeover {
+  (start_ms, feeder_ms) = if last_ball is none { (0, 0) } else { (passing_ms, loading_ms) }
+  var pose = last_ball else at_rest
+  for _ in 0..start_ms { pose = motion.slowed(pose) }
+
+  wheels_ms = ms_to_settle(motion.wheels_arrival_ms(pose, setting))
+  head_ms = ms_to_settle(motion.head_arrival_ms(pose, setting))
+  ms = max(max(wheels_ms, head_ms), feeder_ms)
+  slowest: Part = if ms == wheels_ms { :wheels } else if ms == head_ms { :head } else { :feeder }
+  Changeover { ms: start_ms + ms, slowest }
+}
+
+// The millisecond in which a part comes within tolerance counts toward its settling.
+fn ms_to_settle(arrival_ms: Int) -> Int { max(arrival_ms - 1, 0) + settling_ms }
+
 // Keeps a machine that's ready running for a while, which takes it closer still to its target.
 pub fn Machine.hold(edit self, ms: Millis) {
   proved require @unready_part() is none

@@ -69,6 +69,25 @@ test "it's ready as soon as it has a ball and has been in tolerance for 20 ms" (
   expect change.ms == max(last_unsteady_ms + 20, 400)
 }
 
+fn expect_true_forecasts(from: Pose, to: Pose) {
+  expect forecast(from, to) == changeover(from, to)
+  var fresh = Machine.new()
+  expect forecast(none, to) == fresh.change_to(to)
+}
+
+test "a forecast is just what the machine then does" (from: Pose, to: Pose) {
+  expect_true_forecasts(from, to)
+}
+
+test "a forecast is right for small changes too, and where the parts tie" {
+  for gap in 0..5000 {
+    expect_true_forecasts(at_rest, Pose { ..at_rest, bottom: gap * 40 })
+    expect_true_forecasts(at_rest, Pose { ..at_rest, tilt: -gap })
+    expect_true_forecasts(at_rest, Pose { ..at_rest, top: gap * 500, roll: 33 * degree })
+    expect_true_forecasts(at_rest, Pose { ..at_rest, pan: gap * 10 })
+  }
+}
+
 test "a long pause is skipped, and ends exactly on the setting" {
   var machine = Machine.new()
   _ = machine.change_to(backspin)

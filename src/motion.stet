@@ -2,7 +2,7 @@
 // balls.
 
 import ./fixed { degree }
-import ./pose { Pose, rpm }
+import ./pose { Pose, angle_tolerance, rpm, wheel_tolerance }
 
 // The most that a wheel's speed or one of the head's angles can change in a millisecond.
 const wheel_rate = 5 * rpm
@@ -64,6 +64,33 @@ pub fn moved(pose: Pose, target: Pose) -> Pose {
     tilt: approach(pose.tilt, target.tilt, head_rate),
     roll: approach(pose.roll, target.roll, head_rate),
   }
+}
+
+// Returns how many milliseconds of running bring both wheels within tolerance of a target.
+pub fn wheels_arrival_ms(pose: Pose, target: Pose) -> Int {
+  gap = max((pose.top - target.top).abs(), (pose.bottom - target.bottom).abs())
+  ms_to_close(gap, wheel_tolerance, wheel_rate)
+}
+
+// Returns how many milliseconds of running bring all three angles within tolerance of a target.
+pub fn head_arrival_ms(pose: Pose, target: Pose) -> Int {
+  aim_gap = max((pose.pan - target.pan).abs(), (pose.tilt - target.tilt).abs())
+  ms_to_close(max(aim_gap, (pose.roll - target.roll).abs()), angle_tolerance, head_rate)
+}
+
+// A wider gap never closes sooner, so only a part's widest matters. The motor runs at its full rate
+// until it's near enough to ease in, and only the easing has to be followed step by step.
+fn ms_to_close(gap: Int, tolerance: Int, max_step: Int) -> Int {
+  require tolerance >= 0, max_step > 0
+
+  var ms = max(gap / max_step - easing_divisor, 0)
+  var left = gap - ms * max_step
+  while left > tolerance {
+    left = approach(left, 0, max_step)
+    ms += 1
+  }
+
+  ms
 }
 
 // Whether a motor got nearer its target or stayed on it, with no overshoot and no larger a step.

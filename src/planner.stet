@@ -5,7 +5,8 @@
 // in the same way, since they give the same ball from another roll of the head.
 
 import ./drill { Shot }
-import ./machine { Changeover, Machine, Millis }
+import ./machine { Changeover, Millis }
+import ./pose { Pose }
 import ./solver { Obstacle, Setting, Solution }
 
 // The changeover is a forecast, which supposes that the last ball left exactly on its setting.
@@ -30,8 +31,7 @@ data Link { from: Size, changeover: Changeover }
 
 // Where a series of choices leaves the machine. Less waiting wins, then lower arcs, and then rolls
 // that are nearer the usual ones.
-type Route { machine: Machine, wait_ms: Int, height: Int, roll_offset: Int }
-  claim @machine.elapsed_ms == 0
+type Route { last_ball: Pose?, wait_ms: Int, height: Int, roll_offset: Int }
 
 fn Route.cost(self) -> (Int, Int, Int) { (@wait_ms, @height, @roll_offset) }
 
@@ -87,9 +87,7 @@ data Choice { setting: Size, changeover: Changeover }
 // Finds the cheapest route through the shots' settings. It goes forward, keeping the best route to
 // each setting of the latest shot, and then follows the links back from the best of the last.
 fn choose(solutions: [Solution], due_ms: [Millis]) -> List<Choice?> {
-  var routes: List<Route> = [
-    Route { machine: Machine.new(), wait_ms: 0, height: 0, roll_offset: 0 },
-  ]
+  var routes: List<Route> = [Route { last_ball: none, wait_ms: 0, height: 0, roll_offset: 0 }]
   var links = List<List<Link>>()
   for i, solution in solutions {
     :found(settings) = solution else {
@@ -117,10 +115,9 @@ fn choose(solutions: [Solution], due_ms: [Millis]) -> List<Choice?> {
 // Extends each route to this setting, and returns the cheapest.
 fn best_route(routes: [Route], setting: Setting, due_ms: Millis) -> (Route, Link) {
   extended = List.filled_by(routes.size, from => {
-    var machine = copy routes[from].machine
-    changeover = machine.change_to(setting.pose)
+    changeover = machine.forecast(routes[from].last_ball, setting.pose)
     route = Route {
-      machine: Machine.after_ball(setting.pose),
+      last_ball: setting.pose,
       wait_ms: routes[from].wait_ms + changeover.wait_ms(due_ms),
       height: routes[from].height + setting.arc.clearance_mm,
       roll_offset: routes[from].roll_offset + setting.roll_offset,

@@ -2,6 +2,7 @@ import random
 import ./court { Spot }
 import ./drill { Spin, SpinKind }
 import ./guesses { Arc }
+import ./machine { Machine }
 
 fn arcs_for(text: Str) -> List<Arc?> {
   plan(drill.parse(text)).map(step => {
