@@ -44,6 +44,14 @@ test "lost output ends the tool with 3" with scenarios {
   })
 }
 
+test "lost help ends the tool with 3" with scenarios {
+  with_tool(() => {
+    process = start_command(each("--help", "-h"))
+    process.close_output()
+    expect process.wait_for_exit(1m) == 3
+  })
+}
+
 const sample: [u8] = embed "../drills/mixed.txt"
 const sample_output: [u8] = embed "../drills/mixed.out"
 
