@@ -5,6 +5,7 @@
 import cli
 import io
 import system
+import tasks
 import ./drill { Shot }
 import ./machine
 import ./planner { Step }
@@ -101,6 +102,11 @@ fn main() -> u8 {
   // A drill that fails never ends with an exit code that means it was run.
   claim if run failed _ { result == 2 or result == 3 }
   claim every run(_) returned exit_code { result == exit_code }
+
+  // Whatever was asked for, the tool only reports success once its output has been written.
+  claim tasks.Exit.quit never called
+  claim if result <= 1 { print returned _ }
+  claim if print failed _ { result == 3 }
 
   options = cli.read<Options>("drill-robot") catch e { return cli.report(e) }
   run(options) catch failure {
