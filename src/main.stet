@@ -55,6 +55,8 @@ fn print_plan(steps: [Step]) {
   print(report.plan_text(steps))
 }
 
+fn print_help(lines: [LogLine]) { print(lines.map(line => "{line}\n").join("")) }
+
 // Whether the output is just this plan, followed by the record of running it if that was wanted.
 spec fn has_printed(steps: [Step], is_plan_only: Bool) -> Bool {
   plan = report.plan_text(steps).bytes
@@ -95,6 +97,13 @@ fn report_error(exit_code: u8, message: Str) -> u8 {
   io.report(exit_code, "drill-robot: {system.unquoted_line(message)}")
 }
 
+fn report_failure(failure: Failure) -> u8 {
+  match failure {
+    :bad_input(message) => report_error(2, message)
+    :write_failed(message) => report_error(3, message)
+  }
+}
+
 fn main() -> u8 {
   claim cli.read<Options> called
   claim after cli.read<Options>(_, _, _, _, _) returned asked { run(asked) called }
@@ -108,11 +117,11 @@ fn main() -> u8 {
   claim if result <= 1 { print returned _ }
   claim if print failed _ { result == 3 }
 
-  options = cli.read<Options>("drill-robot") catch e { return cli.report(e) }
-  run(options) catch failure {
-    match failure {
-      :bad_input(message) => report_error(2, message)
-      :write_failed(message) => report_error(3, message)
-    }
+  options = cli.read<Options>("drill-robot", prints_help: false) catch e {
+    if e.reason is not :help { return cli.report(e) }
+    print_help(e.help) catch failure { return report_failure(failure) }
+    return 0
   }
+
+  run(options) catch failure { report_failure(failure) }
 }

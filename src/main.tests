@@ -44,6 +44,20 @@ test "lost output ends the tool with 3" with scenarios {
   })
 }
 
+test "--help prints the usage, and an unknown option is refused" with scenarios {
+  help = """
+    usage: drill-robot [options] [FILE]
+    Plans a table tennis drill, and runs it on a simulated ball machine.
+      FILE    the drill, with ACROSS DEPTH SPIN INTERVAL on each line
+      --plan  only print the plan, and don't run the drill
+      -h, --help
+    """
+  expect_output("--help", "", help, exit_code: 0)
+  with_tool(() => {
+    expect run_command("--fast") == refusal("unknown option --fast (see --help)")
+  })
+}
+
 test "lost help ends the tool with 3" with scenarios {
   with_tool(() => {
     process = start_command(each("--help", "-h"))
