@@ -72,8 +72,17 @@ pub fn plan(shots: [Shot]) -> List<Step> {
 
 // A shot with no setting passes its time on to the next one.
 fn due_times(shots: [Shot], solutions: [Solution]) -> List<Millis> {
+  claim result.size == shots.size
+  claim every i, due_ms in result {
+    due_ms
+      == shots[i].interval_ms
+        + if i > 0 and solutions[i - 1] is :not_found(_) { result[i - 1] } else { 0 }
+  }
+
   var times = List<Millis>(), due_ms = 0
   for i, shot in shots {
+    invariant due_ms == if i > 0 and solutions[i - 1] is :not_found(_) { times[i - 1] } else { 0 }
+
     due_ms += shot.interval_ms
     times.push(due_ms)
     if solutions[i] is :found(_) { due_ms = 0 }

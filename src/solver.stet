@@ -47,11 +47,11 @@ spec fn is_set_for(pose: Pose, spin: Spin) -> Bool {
     or (spin.turns_per_second == 0 and difference == 0 and pose.roll.abs() is 45_000 | 90_000)
 }
 
-// Whether a pose gives a ball as much topspin and as much sidespin as the usual one for this spin.
-spec fn gives_spin(pose: Pose, spin: Spin) -> Bool {
-  difference = pose.top - pose.bottom
-  difference * cos(pose.roll) == usual_difference(spin) * cos(usual_roll(spin))
-    and difference * sin(pose.roll) == usual_difference(spin) * sin(usual_roll(spin))
+// Every setting, even a shortcut, gives a ball just the topspin and the sidespin of the usual one.
+pub proof fn gives_spin(pose: Pose, spot: Spot, spin: Spin) {
+  require delivers(pose, spot, spin)
+  claim (pose.top - pose.bottom) * cos(pose.roll) == usual_difference(spin) * cos(usual_roll(spin))
+  claim (pose.top - pose.bottom) * sin(pose.roll) == usual_difference(spin) * sin(usual_roll(spin))
 }
 
 spec fn usual_difference(spin: Spin) -> Int {
@@ -85,13 +85,11 @@ pub fn solve(spot: Spot, spin: Spin) -> Solution {
     every setting in settings { keeps_margin(setting.pose) }
   }
 
-  // No shortcut changes the spin that the ball gets.
-  claim if result is :found(settings) {
-    every setting in settings { gives_spin(setting.pose, spin) }
-  }
-
   var settings = List<Setting>(), obstacle = Obstacle.out_of_reach
   for arc in Arc.all {
+    invariant every setting in settings { delivers(setting.pose, spot, spin) }
+    invariant every setting in settings { keeps_margin(setting.pose) }
+
     pose = solve_arc(spot, spin, arc) catch met {
       // The coach needs the reason from the arc that came nearest: one that reached the spot, or
       // else one that only lacked speed.
@@ -101,6 +99,9 @@ pub fn solve(spot: Spot, spin: Spin) -> Solution {
 
     settings.push(Setting { arc, pose })
     for shortcut in shortcuts(pose, spin) {
+      invariant every setting in settings { delivers(setting.pose, spot, spin) }
+      invariant every setting in settings { keeps_margin(setting.pose) }
+
       if not passes_checks(shortcut, spot) { continue }
       settings.push(Setting { arc, pose: shortcut, roll_offset: (shortcut.roll - pose.roll).abs() })
     }
@@ -111,6 +112,7 @@ pub fn solve(spot: Spot, spin: Spin) -> Solution {
 
 fn solve_arc(spot: Spot, spin: Spin, arc: Arc) -> Pose {
   claim if succeeds { delivers(result, spot, spin) and keeps_margin(result) }
+  claim if succeeds { result.roll == usual_roll(spin) }
 
   goal = goal_for(spot, spin, arc) else fail Obstacle.too_much_spin
   attempt = search.refine(goal, guesses.first_guess(goal, arc))
@@ -129,6 +131,10 @@ fn solve_arc(spot: Spot, spin: Spin, arc: Arc) -> Pose {
 
 // Returns the other poses that throw the same ball, and so may save the head a roll.
 fn shortcuts(pose: Pose, spin: Spin) -> List<Pose> {
+  claim if is_set_for(pose, spin) and pose.roll == usual_roll(spin) {
+    every other in result { is_set_for(other, spin) }
+  }
+
   if spin == drill.no_spin {
     [-90, -45, 45, 90].map(degrees => Pose { ..pose, roll: degrees * degree })
   } else if spin.kind is :left | :right {
@@ -140,6 +146,8 @@ fn shortcuts(pose: Pose, spin: Spin) -> List<Pose> {
 
 // A shortcut needs a margin of its own, since the tolerances may move its ball in other directions.
 fn passes_checks(shortcut: Pose, spot: Spot) -> Bool {
+  claim if result { keeps_margin(shortcut) }
+
   flown = fly(shortcut.launch())
   (flown.across - spot.across_mm * millimeter).abs() <= search.accuracy
     and (flown.depth - spot.depth_mm * millimeter).abs() <= search.accuracy
