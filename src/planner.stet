@@ -4,6 +4,8 @@
 // time that a change of spin takes depends on the arcs on both sides of it. It depends on shortcuts
 // in the same way, since they give the same ball from another roll of the head.
 
+part least_wait
+
 import ./drill { Shot }
 import ./machine { Changeover, Millis }
 import ./pose { Pose }
@@ -23,6 +25,55 @@ pub spec fn keeps_intervals(steps: [Step]) -> Bool {
 // The time that skipped shots pass on to the step at this position.
 pub spec fn skipped_ms(steps: [Step], at: Int) -> Int {
   if steps.get(at - 1) is some(before) and before.action is :skip(_) { before.due_ms } else { 0 }
+}
+
+// Whether these actions could begin a plan: each shot that has settings is thrown with one of them,
+// and its change is forecast from the ball before.
+spec fn is_possible(actions: [Action], solutions: [Solution]) -> Bool {
+  claim if result {
+    every i, action in actions { i < solutions.size and is_offered(action, solutions[i]) }
+  }
+
+  last = actions.last() else return true
+  before = actions[..actions.size - 1]
+  solution = solutions.get(before.size) else return false
+  is_possible(before, solutions)
+    and is_offered(last, solution)
+    and if last is :throw(setting, changeover) {
+      changeover == machine.forecast(last_ball_in(before), setting.pose)
+    }
+}
+
+spec fn is_offered(action: Action, solution: Solution) -> Bool {
+  match action {
+    :throw(setting, _) => solution is :found(settings) and settings.has(setting)
+    :skip(obstacle) => solution == :not_found(obstacle)
+  }
+}
+
+spec fn last_ball_in(actions: [Action]) -> Pose? {
+  last = try actions.last()
+  if last is :throw(setting, _) { setting.pose } else { last_ball_in(actions[..actions.size - 1]) }
+}
+
+spec fn total_wait_ms(actions: [Action], due_ms: [Millis]) -> Int {
+  last = actions.last() else return 0
+  before = actions[..actions.size - 1]
+  total_wait_ms(before, due_ms)
+    + if last is :throw(_, changeover) and due_ms.get(before.size) is some(due) {
+      max(changeover.ms - due, 0)
+    } else {
+      0
+    }
+}
+
+// Whether these actions are a plan, and no other choice of settings would be forecast to wait less.
+spec fn waits_least(actions: [Action], solutions: [Solution], due_ms: [Millis]) -> Bool {
+  actions.size == solutions.size and is_possible(actions, solutions) and every other: List<Action> {
+    if other.size == solutions.size and is_possible(other, solutions) {
+      total_wait_ms(actions, due_ms) <= total_wait_ms(other, due_ms)
+    }
+  }
 }
 
 // The best way found to reach one setting of a shot: from which setting of the last shot that's
@@ -51,23 +102,17 @@ pub fn plan(shots: [Shot]) -> List<Step> {
     }
   }
 
+  // No other plan waits less, and that includes every plan without shortcuts.
+  claim waits_least(
+    result.map(step => step.action),
+    shots.map(shot => solver.solve(shot.spot, shot.spin)),
+    result.map(step => step.due_ms),
+  )
+
   solutions = shots.map(shot => solver.solve(shot.spot, shot.spin))
   due_ms = due_times(shots, solutions)
-  choices = choose(solutions, due_ms)
-  var steps = List<Step>()
-  for i, shot in shots {
-    action: Action = match solutions[i] {
-      :found(settings) => {
-        choice = choices[i] else panic("a shot that has settings has a choice")
-        :throw(settings[choice.setting], choice.changeover)
-      }
-      :not_found(obstacle) => :skip(obstacle)
-    }
-
-    steps.push(Step { shot, due_ms: due_ms[i], action })
-  }
-
-  steps
+  actions = choose(solutions, due_ms)
+  List.filled_by(shots.size, i => Step { shot: shots[i], due_ms: due_ms[i], action: actions[i] })
 }
 
 // A shot with no setting passes its time on to the next one.
@@ -91,38 +136,61 @@ fn due_times(shots: [Shot], solutions: [Solution]) -> List<Millis> {
   times
 }
 
-data Choice { setting: Size, changeover: Changeover }
-
 // Finds the cheapest route through the shots' settings. It goes forward, keeping the best route to
 // each setting of the latest shot, and then follows the links back from the best of the last.
-fn choose(solutions: [Solution], due_ms: [Millis]) -> List<Choice?> {
+fn choose(solutions: [Solution], due_ms: [Millis]) -> List<Action> {
+  proved require due_ms.size == solutions.size
+  proved require every solution in solutions {
+    if solution is :found(settings) { settings.size > 0 }
+  }
+
+  claim waits_least(result, solutions, due_ms)
+  claim every i, action in result { is_offered(action, solutions[i]) }
+
   var routes: List<Route> = [Route { last_ball: none, wait_ms: 0, height: 0, roll_offset: 0 }]
   var links = List<List<Link>>()
   for i, solution in solutions {
+    invariant links.size == i
+    invariant are_traced(routes, links, solutions, due_ms)
+    invariant are_best(routes, i, solutions, due_ms)
+
     :found(settings) = solution else {
+      proof skip_keeps_routes(routes, links, solutions, due_ms)
       links.push([])
       continue
     }
 
     best = settings.map(setting => best_route(routes, setting, due_ms[i]))
+    proof throw_extends_routes(routes, links, solutions, due_ms, settings, best)
     routes = best.map(((route, _)) => route)
     links.push(best.map(((_, link)) => link))
   }
 
   var setting = routes.find_min_by(route => route.cost()) else panic("there's always a route")
-  var choices: List<Choice?> = List.filled(solutions.size, none)
-  for i, shot_links in reverse links {
-    if shot_links.is_empty() { continue }
-    link = shot_links[setting]
-    choices[i] = Choice { setting, changeover: link.changeover }
-    setting = link.from
+  spec chosen = traced(links, solutions, setting)
+  prove waits_least(chosen, solutions, due_ms)
+
+  var actions = List<Action>()
+  for i, solution in reverse solutions {
+    invariant chosen == traced(links[..i], solutions, setting) + actions.reversed()
+
+    match solution {
+      :found(settings) => {
+        link = links[i][setting]
+        actions.push(:throw(settings[setting], link.changeover))
+        setting = link.from
+      }
+      :not_found(obstacle) => actions.push(:skip(obstacle))
+    }
   }
 
-  choices
+  actions.reversed()
 }
 
 // Extends each route to this setting, and returns the cheapest.
 fn best_route(routes: [Route], setting: Setting, due_ms: Millis) -> (Route, Link) {
+  claim is_best_extension(result.0, result.1, routes, setting, due_ms)
+
   extended = List.filled_by(routes.size, from => {
     changeover = machine.forecast(routes[from].last_ball, setting.pose)
     route = Route {

@@ -55,8 +55,8 @@ fn lowest_cost(shots: [Shot], so_far: List<Setting?>) -> (Int, Int, Int) {
   costs.min() else panic("no settings")
 }
 
-fn Step.setting(self) -> Setting? {
-  if @action is :throw(setting, _) { setting } else { none }
+fn Action.setting(self) -> Setting? {
+  if self is :throw(setting, _) { setting } else { none }
 }
 
 // Nearly half of the shots have shortcuts, and some are too near the net for a setting.
@@ -76,7 +76,7 @@ fn random_shots(count: Int, seed: u32) -> List<Shot> {
 test "no other choice of arcs and shortcuts is better" (seed: u32) {
   set_time_limit(120s)
   shots = random_shots(4, seed)
-  expect cost_of(shots, plan(shots).map(step => step.setting())) == lowest_cost(shots, [])
+  expect cost_of(shots, plan(shots).map(step => step.action.setting())) == lowest_cost(shots, [])
 }
 
 test "a long drill never waits longer than it would without shortcuts" (seed: u32) {
@@ -86,11 +86,6 @@ test "a long drill never waits longer than it would without shortcuts" (seed: u3
     :not_found(obstacle) => :not_found(obstacle)
   })
 
-  choices = choose(usual, due_times(shots, usual))
-  without: List<Setting?> = List.filled_by(shots.size, i => {
-    :found(settings) = usual[i] else return none
-    settings[(try choices[i]).setting]
-  })
-
-  expect cost_of(shots, plan(shots).map(step => step.setting())) <= cost_of(shots, without)
+  without = choose(usual, due_times(shots, usual)).map(action => action.setting())
+  expect cost_of(shots, plan(shots).map(step => step.action.setting())) <= cost_of(shots, without)
 }

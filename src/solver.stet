@@ -85,8 +85,23 @@ pub fn solve(spot: Spot, spin: Spin) -> Solution {
     every setting in settings { keeps_margin(setting.pose) }
   }
 
+  // Shortcuts are only ever extras: they neither replace a setting nor save a shot that has none.
+  claim every arc: Arc {
+    if solve_arc(spot, spin, arc) returns pose {
+      result is :found(settings) and settings.has(Setting { arc, pose })
+    }
+  }
+
+  claim if result is :found(settings) { settings[0].pose.roll == usual_roll(spin) }
+
   var settings = List<Setting>(), obstacle = Obstacle.out_of_reach
-  for arc in Arc.all {
+  for done, arc in Arc.all {
+    invariant every tried in Arc.all[..done] {
+      if solve_arc(spot, spin, tried) returns found {
+        settings.has(Setting { arc: tried, pose: found })
+      }
+    }
+
     invariant every setting in settings { delivers(setting.pose, spot, spin) }
     invariant every setting in settings { keeps_margin(setting.pose) }
 
@@ -97,14 +112,7 @@ pub fn solve(spot: Spot, spin: Spin) -> Solution {
       continue
     }
 
-    settings.push(Setting { arc, pose })
-    for shortcut in shortcuts(pose, spin) {
-      invariant every setting in settings { delivers(setting.pose, spot, spin) }
-      invariant every setting in settings { keeps_margin(setting.pose) }
-
-      if not passes_checks(shortcut, spot) { continue }
-      settings.push(Setting { arc, pose: shortcut, roll_offset: (shortcut.roll - pose.roll).abs() })
-    }
+    settings.append(with_shortcuts(Setting { arc, pose }, spot, spin))
   }
 
   if settings.is_empty() { :not_found(obstacle) } else { :found(settings) }
@@ -127,6 +135,24 @@ fn solve_arc(spot: Spot, spin: Spin, arc: Arc) -> Pose {
   if not flown.clears_net() { fail Obstacle.out_of_reach }
   if not has_margin(pose, flown) { fail Obstacle.too_near_edge }
   pose
+}
+
+// Returns a setting that has its usual roll, and then each of its shortcuts that can be used.
+fn with_shortcuts(usual: Setting, spot: Spot, spin: Spin) -> List<Setting> {
+  proved require delivers(usual.pose, spot, spin) and keeps_margin(usual.pose)
+  proved require usual.pose.roll == usual_roll(spin)
+  claim result.first() == usual
+  claim every setting in result {
+    delivers(setting.pose, spot, spin) and keeps_margin(setting.pose)
+  }
+
+  var settings: List<Setting> = [usual]
+  for pose in shortcuts(usual.pose, spin) {
+    if not passes_checks(pose, spot) { continue }
+    settings.push(Setting { ..usual, pose, roll_offset: (pose.roll - usual.pose.roll).abs() })
+  }
+
+  settings
 }
 
 // Returns the other poses that throw the same ball, and so may save the head a roll.
