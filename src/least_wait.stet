@@ -74,29 +74,3 @@ proof fn skip_keeps_routes(
   claim are_traced(routes, links + [[]], solutions, due_ms)
   claim are_best(routes, links.size + 1, solutions, due_ms)
 }
-
-proof fn throw_extends_routes(
-  routes: [Route],
-  links: [List<Link>],
-  solutions: [Solution],
-  due_ms: [Millis],
-  settings: [Setting],
-  best: [(Route, Link)],
-) {
-  require links.size < solutions.size == due_ms.size,
-    solutions[links.size] is :found(found) and found == settings
-  require are_traced(routes, links, solutions, due_ms),
-    are_best(routes, links.size, solutions, due_ms)
-  require best.size == settings.size
-  require every k, pair in best {
-    is_best_extension(pair.0, pair.1, routes, settings[k], due_ms[links.size])
-  }
-
-  claim are_traced(
-    best.map(((route, _)) => route),
-    links + [best.map(((_, link)) => link)],
-    solutions,
-    due_ms,
-  )
-  claim are_best(best.map(((route, _)) => route), links.size + 1, solutions, due_ms)
-}

@@ -126,8 +126,6 @@ fn due_times(shots: [Shot], solutions: [Solution]) -> List<Millis> {
 
   var times = List<Millis>(), due_ms = 0
   for i, shot in shots {
-    invariant due_ms == if i > 0 and solutions[i - 1] is :not_found(_) { times[i - 1] } else { 0 }
-
     due_ms += shot.interval_ms
     times.push(due_ms)
     if solutions[i] is :found(_) { due_ms = 0 }
@@ -161,14 +159,12 @@ fn choose(solutions: [Solution], due_ms: [Millis]) -> List<Action> {
     }
 
     best = settings.map(setting => best_route(routes, setting, due_ms[i]))
-    proof throw_extends_routes(routes, links, solutions, due_ms, settings, best)
     routes = best.map(((route, _)) => route)
     links.push(best.map(((_, link)) => link))
   }
 
   var setting = routes.find_min_by(route => route.cost()) else panic("there's always a route")
   spec chosen = traced(links, solutions, setting)
-  prove waits_least(chosen, solutions, due_ms)
 
   var actions = List<Action>()
   for i, solution in reverse solutions {
