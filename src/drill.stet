@@ -1,11 +1,13 @@
 // Reads a coach's drill, which has one shot on each line:
 //
-//   # across  depth  spin    interval
+//   # across  depth  spin    interval  arc
 //   -400      1100   top:40  1.2
+//    400      1100   top:40  1.2       medium
 
 must not panic
 
 import ./court { Across, Depth, Spot }
+import ./guesses { Arc }
 
 // The wheels give a ball topspin or backspin, and rolling the head turns some or all of that into
 // sidespin. A ball with left spin curves to the player's left.
@@ -24,8 +26,9 @@ pub data Spin { kind: SpinKind, turns_per_second: u16 }
 
 pub const no_spin = Spin { kind: :top, turns_per_second: 0 }
 
-// The interval is the time from the ball before this one, or from the start of the drill.
-pub data Shot { spot: Spot, spin: Spin, interval_ms: u32 }
+// The interval is the time from the ball before this one, or from the start of the drill. The plan
+// chooses the arc, unless the coach named one.
+pub data Shot { spot: Spot, spin: Spin, interval_ms: u32, arc: Arc? = none }
 
 pub type Seconds = Decimal(3)
 
@@ -39,6 +42,7 @@ pub table Mistake | message: Str {
   bad_spin_kind   | "a spin's kind is top, back, left, right, or a pair such as back-left"
   bad_spin_rate   | "a spin's turns per second must be a whole number from 0 to 65535"
   bad_interval    | "INTERVAL must be from 0 to 4294967.295 seconds, with up to three decimals"
+  bad_arc         | "a shot may only end with its arc, which is low, medium or high"
 }
 
 pub data BadLine { number: Int, mistake: Mistake }
@@ -70,7 +74,7 @@ spec fn words_of(line: [u8]) -> List<List<u8>> {
 }
 
 spec fn spells_shot(words: [List<u8>], shot: Shot) -> Bool {
-  words.size == 4
+  (if shot.arc is some(arc) { words.size == 5 and words[4] == arc.name } else { words.size == 4 })
     and parsed_int(words[0]) == shot.spot.across_mm
     and parsed_int(words[1]) == shot.spot.depth_mm
     and spells_spin(words[2], shot.spin)
@@ -127,13 +131,15 @@ fn parse_line(line: [u8]) -> Shot? {
   words = text.trim_prefix("\u{feff}").words().list()  // Some editors write a byte-order mark.
   if words.is_empty() { return none }
 
-  [across, depth, spin, interval] = words else fail Mistake.not_four_words
+  [across, depth, spin, interval, ..] = words else fail Mistake.not_four_words
+  arc = parse_arc(words[4..])
   across_mm = parse_across(across) else fail Mistake.bad_across
   depth_mm = parse_depth(depth) else fail Mistake.bad_depth
   Shot {
     spot: Spot { across_mm, depth_mm },
     spin: parse_spin(spin),
     interval_ms: parse_interval(interval) else fail Mistake.bad_interval,
+    arc,
   }
 }
 
@@ -152,6 +158,16 @@ fn parse_across(word: Str) -> Across? { Across.of(try word.to_int()) }
 fn parse_depth(word: Str) -> Depth? { Depth.of(try word.to_int()) }
 
 fn parse_interval(word: Str) -> u32? { u32.of((try Seconds.read(word)).units) }
+
+// Reads the words after a shot's interval. A number there is likelier to be the interval, pushed
+// along by a stray space, than a try at an arc.
+fn parse_arc(words: [Str]) -> Arc? {
+  match words {
+    [] => none
+    [word] if parse_interval(word) is none => some(Arc.from_name(word) else fail Mistake.bad_arc)
+    else => fail Mistake.not_four_words
+  }
+}
 
 fn parse_spin(word: Str) -> Spin {
   claim if succeeds { spells_spin(word, result) }

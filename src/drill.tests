@@ -13,7 +13,8 @@ test "a drill with comments, blank lines and Windows line endings" {
 test "every shot that's written is read back, in order" (shots: List<Shot>) {
   lines = shots.map(shot => {
     interval = Seconds.units(shot.interval_ms)
-    "{shot.spot.across_mm} {shot.spot.depth_mm} {shot.spin.label()} {interval}"
+    arc = if shot.arc is some(named) { named.name } else { "" }
+    "{shot.spot.across_mm} {shot.spot.depth_mm} {shot.spin.label()} {interval} {arc}"
   })
 
   expected = shots.map(shot => {
@@ -47,6 +48,11 @@ test mistake_in {
   "0 900 none -1"                        => :bad_interval
   "0 900 none 0.0005"                    => :bad_interval
   "0 900 none 4294967.296"               => :bad_interval
+  "0 900 none 1 high # a lob"            => none
+  "0 900 none 1 lob"                     => :bad_arc
+  "0 900 none 1 Low"                     => :bad_arc
+  "0 900 none low"                       => :bad_interval
+  "0 900 none 1 low high"                => :not_four_words
 }
 
 test "a mistake's line number counts comments and blank lines" {

@@ -96,20 +96,26 @@ pub fn plan(shots: [Shot]) -> List<Step> {
   claim every step in result {
     match step.action {
       :throw(setting, _) => solver.delivers(setting.pose, step.shot.spot, step.shot.spin)
-        and solver.solve(step.shot.spot, step.shot.spin) is :found(settings)
+        and solver.solve(step.shot.spot, step.shot.spin, step.shot.arc) is :found(settings)
         and settings.has(setting)
-      :skip(obstacle) => solver.solve(step.shot.spot, step.shot.spin) == :not_found(obstacle)
+      :skip(obstacle) =>
+        solver.solve(step.shot.spot, step.shot.spin, step.shot.arc) == :not_found(obstacle)
     }
+  }
+
+  // A shot is never thrown on another arc than the one that it names.
+  claim every step in result {
+    if step.action is :throw(setting, _) and step.shot.arc is some(arc) { setting.arc == arc }
   }
 
   // No other plan waits less, and that includes every plan without shortcuts.
   claim waits_least(
     result.map(step => step.action),
-    shots.map(shot => solver.solve(shot.spot, shot.spin)),
+    shots.map(shot => solver.solve(shot.spot, shot.spin, shot.arc)),
     result.map(step => step.due_ms),
   )
 
-  solutions = shots.map(shot => solver.solve(shot.spot, shot.spin))
+  solutions = shots.map(shot => solver.solve(shot.spot, shot.spin, shot.arc))
   due_ms = due_times(shots, solutions)
   actions = choose(solutions, due_ms)
   List.filled_by(shots.size, i => Step { shot: shots[i], due_ms: due_ms[i], action: actions[i] })

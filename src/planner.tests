@@ -18,6 +18,13 @@ test "in a hurry, topspin is thrown higher so that the top wheel has less to cha
   expect arcs_for("0 800 back:40 2\n0 800 top:40 0.9\n0 800 back:40 0.9") == [:low, :medium, :low]
 }
 
+test "a named arc is kept even if it costs a wait, and the others are planned around it" {
+  expect arcs_for("0 800 back:40 2\n0 800 top:40 0.9 low\n0 800 top:40 2 high")
+    == [:low, :low, :high]
+  expect arcs_for("0 900 top:30 2 high\n0 900 top:30 0.4") == [:high, :medium]
+  expect arcs_for("0 1300 top:70 2 low\n0 1300 top:70 2") == [none, :high]
+}
+
 test "a shot with no setting keeps its place, and the others are planned around it" {
   expect arcs_for("0 0 none 1\n0 800 back:40 2\n0 0 none 0\n0 800 top:40 0.9\n0 0 none 1")
     == [none, :low, none, :medium, none]

@@ -75,22 +75,23 @@ pub fn plan_text(steps: [Step]) -> Text {
   }
 
   claim every i, step in steps {
-    if step.action is :skip(obstacle) { result.contains(warning(i + 1, obstacle)) }
+    if step.action is :skip(obstacle) { result.contains(warning(i + 1, step.shot, obstacle)) }
   }
 
   rows = List.filled_by(steps.size, i => plan_row(i + 1, steps[i]))
   var warnings = ""
   for i, step in steps {
-    if step.action is :skip(obstacle) { warnings.add(warning(i + 1, obstacle)) }
+    if step.action is :skip(obstacle) { warnings.add(warning(i + 1, step.shot, obstacle)) }
   }
 
   section("Plan for {steps.size.with_noun("shot")}", plan_columns, rows, warnings)
 }
 
-fn warning(number: Int, obstacle: Obstacle) -> Text {
-  claim result == "No setting for shot " + signed_decimal(number) + ": " + obstacle.message + ".\n"
+fn warning(number: Int, shot: Shot, obstacle: Obstacle) -> Text {
+  claim result
+    == "No setting for shot " + signed_decimal(number) + ": " + obstacle.reason(shot.arc) + ".\n"
 
-  "No setting for shot {number}: {obstacle.message}.\n"
+  "No setting for shot {number}: {obstacle.reason(shot.arc)}.\n"
 }
 
 fn plan_row(number: Int, step: Step) -> List<Text> {

@@ -19,6 +19,16 @@ pub table Obstacle | message: Str {
   too_near_edge    | "the spot is so near an edge that the ball might miss the table"
 }
 
+// The reason to give a coach who may have named the only arc to try.
+pub fn Obstacle.reason(self, named_arc: Arc?) -> Text {
+  arc = named_arc else return @message
+  match self {
+    :too_much_spin => "the wheels can't run fast enough for this much spin on the {arc.name} arc"
+    :out_of_reach => "the {arc.name} arc doesn't come down there"
+    :too_near_edge => @message
+  }
+}
+
 // The settings are in order from the lowest arc to the highest, each followed by its shortcuts.
 pub type Solution = found(List<Setting>) | not_found(Obstacle)
 
@@ -76,7 +86,8 @@ spec fn keeps_margin(pose: Pose) -> Bool {
     and flown.depth + nudged.sum(other => (other.depth - flown.depth).abs()) <= 1_369_000
 }
 
-pub fn solve(spot: Spot, spin: Spin) -> Solution {
+// Tries all three arcs, or just the one that's named.
+pub fn solve(spot: Spot, spin: Spin, named_arc: Arc? = none) -> Solution {
   claim if result is :found(settings) {
     settings.size > 0 and every setting in settings { delivers(setting.pose, spot, spin) }
   }
@@ -85,9 +96,13 @@ pub fn solve(spot: Spot, spin: Spin) -> Solution {
     every setting in settings { keeps_margin(setting.pose) }
   }
 
+  claim if result is :found(settings) and named_arc is some(arc) {
+    every setting in settings { setting.arc == arc }
+  }
+
   // Shortcuts are only ever extras: they neither replace a setting nor save a shot that has none.
   claim every arc: Arc {
-    if solve_arc(spot, spin, arc) returns pose {
+    if (named_arc is none or named_arc == arc) and solve_arc(spot, spin, arc) returns pose {
       result is :found(settings) and settings.has(Setting { arc, pose })
     }
   }
@@ -97,7 +112,7 @@ pub fn solve(spot: Spot, spin: Spin) -> Solution {
   var settings = List<Setting>(), obstacle = Obstacle.out_of_reach
   for done, arc in Arc.all {
     invariant every tried in Arc.all[..done] {
-      if solve_arc(spot, spin, tried) returns found {
+      if (named_arc is none or named_arc == tried) and solve_arc(spot, spin, tried) returns found {
         settings.has(Setting { arc: tried, pose: found })
       }
     }
@@ -105,6 +120,7 @@ pub fn solve(spot: Spot, spin: Spin) -> Solution {
     invariant every setting in settings { delivers(setting.pose, spot, spin) }
     invariant every setting in settings { keeps_margin(setting.pose) }
 
+    if named_arc is some(named) and named != arc { continue }
     pose = solve_arc(spot, spin, arc) catch met {
       // The coach needs the reason from the arc that came nearest: one that reached the spot, or
       // else one that only lacked speed.
@@ -142,6 +158,7 @@ fn with_shortcuts(usual: Setting, spot: Spot, spin: Spin) -> List<Setting> {
   proved require delivers(usual.pose, spot, spin) and keeps_margin(usual.pose)
   proved require usual.pose.roll == usual_roll(spin)
   claim result.first() == usual
+  claim every setting in result { setting.arc == usual.arc }
   claim every setting in result {
     delivers(setting.pose, spot, spin) and keeps_margin(setting.pose)
   }

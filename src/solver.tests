@@ -282,3 +282,31 @@ test twist_and_roll {
   "back-left:10"  => (-800, 45)
   "back-right:10" => (-800, -45)
 }
+
+test "a named arc offers just what it does unnamed, whatever the others do" (
+  arc: Arc,
+  spot: Spot,
+  kind: SpinKind,
+  rate: u8,
+) {
+  spin = if rate < 64 { drill.no_spin } else { Spin { kind, turns_per_second: u16(rate - 63) } }
+  match solve(spot, spin, arc) {
+    :found(settings) => expect settings.map(setting => setting.pose) == poses_on(arc, spot, spin)
+    :not_found(_) => expect poses_on(arc, spot, spin).is_empty()
+  }
+}
+
+fn reason_for(line: Str) -> Text? {
+  shot = drill.parse(line)[0]
+  :not_found(obstacle) = solve(shot.spot, shot.spin, shot.arc) else return none
+  obstacle.reason(shot.arc)
+}
+
+test reason_for {
+  "0 1300 top:70 1"       => none
+  "0 1300 top:70 1 low"   => "the wheels can't run fast enough for this much spin on the low arc"
+  "0 130 none 1"          => none
+  "0 130 none 1 high"     => "the high arc doesn't come down there"
+  "762 140 top:40 1 low"  => "the spot is so near an edge that the ball might miss the table"
+  "762 140 top:40 1 high" => "the high arc doesn't come down there"
+}
