@@ -1,10 +1,13 @@
-// Reads a coach's drill, which has one shot on each line:
+// Reads a coach's drill, which has a shot or a rest on each line:
 //
 //   # across  depth  spin    interval  arc
 //   -400      1100   top:40  1.2
 //    400      1100   top:40  1.2       medium
+//   rest 30
 
 must not panic
+
+part turns
 
 import ./court { Across, Depth, Spot }
 import ./guesses { Arc }
@@ -30,6 +33,9 @@ pub const no_spin = Spin { kind: :top, turns_per_second: 0 }
 // chooses the arc, unless the coach named one.
 pub data Shot { spot: Spot, spin: Spin, interval_ms: u32, arc: Arc? = none }
 
+// What a line says. A blank one may have a comment.
+type Line = shot(Shot) | rest(u32) | blank | bad(Mistake)
+
 pub type Seconds = Decimal(3)
 
 pub table Mistake | message: Str {
@@ -43,17 +49,20 @@ pub table Mistake | message: Str {
   bad_spin_rate   | "a spin's turns per second must be a whole number from 0 to 65535"
   bad_interval    | "INTERVAL must be from 0 to 4294967.295 seconds, with up to three decimals"
   bad_arc         | "a shot may only end with its arc, which is low, medium or high"
+  bad_rest        | "expected rest SECONDS, from 0 to 4294967.295 with up to three decimals"
 }
 
 pub data BadLine { number: Int, mistake: Mistake }
 
-// Whether these are a drill's shots: one for each line that isn't blank or a comment, in order.
-pub spec fn lists_shots(input: [u8], shots: [Shot]) -> Bool {
-  spell_shots(input.parts('\n').filter(line => has_words(line)), shots)
+// Whether a drill has just the shots and the rests that this text spells.
+pub spec fn spells_drill(input: [u8], drill: Drill) -> Bool {
+  any lines: List<Line> {
+    spell_lines(input.parts('\n'), lines) and is_written_out(lines, drill)
+  }
 }
 
-spec fn spell_shots(lines: [List<u8>], shots: [Shot]) -> Bool {
-  shots.size == lines.size and every i, shot in shots { spells_shot(words_of(lines[i]), shot) }
+spec fn spell_lines(texts: [List<u8>], lines: [Line]) -> Bool {
+  lines.size == texts.size and every i, line in lines { spells_line(words_of(texts[i]), line) }
 }
 
 // Whether some text has none of the characters, other than LF, that end a line in Unicode.
@@ -66,11 +75,18 @@ spec fn is_one_line(text: [u8]) -> Bool {
     and not text.contains("\u{2029}")
 }
 
-spec fn has_words(line: [u8]) -> Bool { words_of(line).size > 0 }
-
 spec fn words_of(line: [u8]) -> List<List<u8>> {
   text = line.cut('#').0
   (if text.starts_with("\u{feff}") { text[3..] } else { text }).word_list()
+}
+
+spec fn spells_line(words: [List<u8>], line: Line) -> Bool {
+  match line {
+    :shot(shot) => spells_shot(words, shot)
+    :rest(ms) => words.size == 2 and words[0] == "rest" and spells_time(words[1], ms)
+    :blank => words.size == 0
+    :bad(_) => false
+  }
 }
 
 spec fn spells_shot(words: [List<u8>], shot: Shot) -> Bool {
@@ -78,8 +94,11 @@ spec fn spells_shot(words: [List<u8>], shot: Shot) -> Bool {
     and parsed_int(words[0]) == shot.spot.across_mm
     and parsed_int(words[1]) == shot.spot.depth_mm
     and spells_spin(words[2], shot.spin)
-    and words[3].utf8() is some(interval)
-    and Seconds.read(interval) == Seconds.units(shot.interval_ms)
+    and spells_time(words[3], shot.interval_ms)
+}
+
+spec fn spells_time(word: [u8], ms: u32) -> Bool {
+  word.utf8() is some(seconds) and Seconds.read(seconds) == Seconds.units(ms)
 }
 
 spec fn spells_spin(word: [u8], spin: Spin) -> Bool {
@@ -93,34 +112,25 @@ spec fn spells_spin(word: [u8], spin: Spin) -> Bool {
     }
 }
 
-pub fn parse(input: [u8]) -> List<Shot> {
-  claim if succeeds { lists_shots(input, result) }
+pub fn parse(input: [u8]) -> Drill {
+  claim if succeeds { spells_drill(input, result) }
 
   // No shot is hidden in what an editor would show as a line of its own.
   claim if succeeds {
     every line in input.parts('\n') { is_one_line(line.trim()) }
   }
 
-  var shots = List<Shot>()
-  for index, line in input.split('\n').list() {
-    // The shots so far are those of the lines so far.
-    invariant spell_shots(input.parts('\n')[..index].filter(done => has_words(done)), shots)
-
-    shot = parse_line(line) catch mistake { fail BadLine { number: index + 1, mistake } }
-    if shot is some(found) { shots.push(found) }
-  }
-
-  shots
+  write_out(input.split('\n').list().map(text => parse_line(text) catch mistake { :bad(mistake) }))
 }
 
-// Returns none for a line that has only blanks or a comment.
-fn parse_line(line: [u8]) -> Shot? {
-  claim if succeeds { (result is not none) == has_words(line) }
-  claim if succeeds and result is some(shot) { spells_shot(words_of(line), shot) }
+fn parse_line(line: [u8]) -> Line {
+  claim if succeeds {
+    spells_line(words_of(line), result) and is_one_line(line.trim())
+  }
 
-  // A line that spells a shot is only refused for its encoding or a line break.
-  claim every shot: Shot {
-    if spells_shot(words_of(line), shot) { succeeds or fails :not_utf8 or fails :stray_break }
+  // A line that spells something is only refused for its encoding or a line break.
+  claim every spelled: Line {
+    if spells_line(words_of(line), spelled) { succeeds or fails :not_utf8 or fails :stray_break }
   }
 
   // A comment before a line break would silently swallow the shot after it.
@@ -129,8 +139,15 @@ fn parse_line(line: [u8]) -> Shot? {
   (before_comment, _) = line.cut('#')
   text = before_comment.utf8() else fail Mistake.not_utf8
   words = text.trim_prefix("\u{feff}").words().list()  // Some editors write a byte-order mark.
-  if words.is_empty() { return none }
+  match words {
+    [] => :blank
+    ["rest", seconds] => :rest(parse_interval(seconds) else fail Mistake.bad_rest)
+    ["rest", ..] => fail Mistake.bad_rest
+    else => :shot(parse_shot(words))
+  }
+}
 
+fn parse_shot(words: [Str]) -> Shot {
   [across, depth, spin, interval, ..] = words else fail Mistake.not_four_words
   arc = parse_arc(words[4..])
   across_mm = parse_across(across) else fail Mistake.bad_across

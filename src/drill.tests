@@ -1,5 +1,6 @@
 test "a drill with comments, blank lines and Windows line endings" {
-  shots = parse("\u{feff}# warm-up\r\n\r\n-400 1100 top:40 1.2 # backhand\r\n\t0  300\tnone 2")
+  shots =
+    parse("\u{feff}# warm-up\r\n\r\n-400 1100 top:40 1.2 # backhand\r\n\t0  300\tnone 2").shots
   expect shots == [
     Shot {
       spot: Spot { across_mm: -400, depth_mm: 1100 },
@@ -21,11 +22,11 @@ test "every shot that's written is read back, in order" (shots: List<Shot>) {
     if shot.spin.turns_per_second == 0 { Shot { ..shot, spin: no_spin } } else { shot }
   })
 
-  expect parse(lines.join("\n")) == expected
+  expect parse(lines.join("\n")).shots == expected
 }
 
 fn mistake_in(line: [u8]) -> Mistake? {
-  _ = parse(line) catch bad { return bad.mistake }
+  _ = parse(line) catch BadLine(bad) { return bad.mistake }
   none
 }
 
@@ -53,6 +54,18 @@ test mistake_in {
   "0 900 none 1 Low"                     => :bad_arc
   "0 900 none low"                       => :bad_interval
   "0 900 none 1 low high"                => :not_four_words
+  " rest 4294967.295 # a long one"       => none
+  "rest 0"                               => none
+  "rest"                                 => :bad_rest
+  "rest -1"                              => :bad_rest
+  "rest 0.0005"                          => :bad_rest
+  "rest 4294967.296"                     => :bad_rest
+  "rest 1 low"                           => :bad_rest
+}
+
+test "rests go to the next shot's turn, and the last ones go nowhere" {
+  expect parse("rest 1\nrest 0.5\n0 900 none 1\n0 900 none 1\nrest 2\n0 900 none 1\nrest 9").turns
+    == [Turn { shot: 0, rest_ms: 1500 }, Turn { shot: 1 }, Turn { shot: 2, rest_ms: 2000 }]
 }
 
 test "a mistake's line number counts comments and blank lines" {

@@ -6,7 +6,7 @@ import cli
 import io
 import system
 import tasks
-import ./drill { Shot }
+import ./drill { Drill }
 import ./machine
 import ./planner { Step }
 import ./report
@@ -29,18 +29,21 @@ Options is cli.Cli { file as "FILE" }
 // The ways that a run can fail. Each one holds the message for the user.
 type Failure = bad_input(Text) | write_failed(Text)
 
-fn read_drill(file: cli.File?) -> List<Shot> {
+fn read_drill(file: cli.File?) -> Drill {
   claim if succeeds {
-    any io.Reader.read_all(_, _) returned input { drill.lists_shots(input, result) }
+    any io.Reader.read_all(_, _) returned input { drill.spells_drill(input, result) }
   }
 
   input = io.reader_or_stdin(file?.path()).read_all() catch e { fail Failure.bad_input("{e}") }
-  shots = drill.parse(input) catch bad {
-    fail Failure.bad_input("line {bad.number}: {bad.mistake.message}")
+  parsed = drill.parse(input) catch e {
+    fail Failure.bad_input(match e {
+      drill.BadLine(bad) => "line {bad.number}: {bad.mistake.message}"
+      drill.TooLarge(limit) => limit.message
+    })
   }
 
-  if shots.is_empty() { fail Failure.bad_input("the drill has no shots") }
-  shots
+  if parsed.shots.is_empty() { fail Failure.bad_input("the drill has no shots") }
+  parsed
 }
 
 fn print(text: Str) {
@@ -71,8 +74,8 @@ spec fn has_printed(steps: [Step], is_plan_only: Bool) -> Bool {
 
 fn run(options: Options) -> u8 {
   // There's one plan, which is for the drill that was read, and it's run once at most.
-  claim before planner.plan(shots) {
-    any read_drill(_) returned drill_shots { drill_shots == shots }
+  claim before planner.plan(planned) {
+    any read_drill(_) returned parsed { parsed == planned }
   }
 
   claim planner.plan.calls.size <= 1

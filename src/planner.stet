@@ -6,7 +6,7 @@
 
 part least_wait
 
-import ./drill { Shot }
+import ./drill { Drill, Shot, Turn }
 import ./machine { Changeover, Millis }
 import ./pose { Pose }
 import ./solver { Obstacle, Setting, Solution }
@@ -15,11 +15,14 @@ import ./solver { Obstacle, Setting, Solution }
 pub type Action = throw(Setting, Changeover) | skip(Obstacle)
 
 // A shot is due this long after the last ball, or after the start if there was none.
-pub data Step { shot: Shot, due_ms: Millis, action: Action }
+pub data Step { turn: Turn, shot: Shot, due_ms: Millis, action: Action }
 
-// Whether each shot is due after its own interval and those of the shots skipped just before it.
+// Whether each shot is due after its own interval and the rests before it, and all the time of the
+// shots skipped just before it.
 pub spec fn keeps_intervals(steps: [Step]) -> Bool {
-  every i, step in steps { step.due_ms == skipped_ms(steps, i) + step.shot.interval_ms }
+  every i, step in steps {
+    step.due_ms == skipped_ms(steps, i) + step.turn.rest_ms + step.shot.interval_ms
+  }
 }
 
 // The time that skipped shots pass on to the step at this position.
@@ -86,10 +89,13 @@ type Route { last_ball: Pose?, wait_ms: Int, height: Int, roll_offset: Int }
 
 fn Route.cost(self) -> (Int, Int, Int) { (@wait_ms, @height, @roll_offset) }
 
-pub fn plan(shots: [Shot]) -> List<Step> {
+pub fn plan(drill: Drill) -> List<Step> {
   claim terminates
-  claim result.size == shots.size
-  claim every i, step in result { step.shot == shots[i] }
+  claim result.size == drill.turns.size
+  claim every i, step in result {
+    step.turn == drill.turns[i] and step.shot == drill.shots[step.turn.shot]
+  }
+
   claim keeps_intervals(result)
 
   // A shot is skipped only if the solver found nothing, and otherwise gets one of its own settings.
@@ -111,30 +117,36 @@ pub fn plan(shots: [Shot]) -> List<Step> {
   // No other plan waits less, and that includes every plan without shortcuts.
   claim waits_least(
     result.map(step => step.action),
-    shots.map(shot => solver.solve(shot.spot, shot.spin, shot.arc)),
+    result.map(step => solver.solve(step.shot.spot, step.shot.spin, step.shot.arc)),
     result.map(step => step.due_ms),
   )
 
-  solutions = shots.map(shot => solver.solve(shot.spot, shot.spin, shot.arc))
-  due_ms = due_times(shots, solutions)
-  actions = choose(solutions, due_ms)
-  List.filled_by(shots.size, i => Step { shot: shots[i], due_ms: due_ms[i], action: actions[i] })
+  solutions = drill.shots.map(shot => solver.solve(shot.spot, shot.spin, shot.arc))
+  due_ms = due_times(drill, solutions)
+  actions = choose(drill.turns.map(turn => solutions[turn.shot]), due_ms)
+  List.filled_by(drill.turns.size, i => {
+    turn = drill.turns[i]
+    Step { turn, shot: drill.shots[turn.shot], due_ms: due_ms[i], action: actions[i] }
+  })
 }
 
 // A shot with no setting passes its time on to the next one.
-fn due_times(shots: [Shot], solutions: [Solution]) -> List<Millis> {
-  claim result.size == shots.size
-  claim every i, due_ms in result {
-    due_ms
-      == shots[i].interval_ms
-        + if i > 0 and solutions[i - 1] is :not_found(_) { result[i - 1] } else { 0 }
+fn due_times(drill: Drill, solutions: [Solution]) -> List<Millis> {
+  proved require solutions.size == drill.shots.size
+  claim result.size == drill.turns.size
+  claim every i, turn in drill.turns {
+    follows_skip = i > 0 and solutions[drill.turns[i - 1].shot] is :not_found(_)
+    result[i]
+      == turn.rest_ms
+        + drill.shots[turn.shot].interval_ms
+        + if follows_skip { result[i - 1] } else { 0 }
   }
 
   var times = List<Millis>(), due_ms = 0
-  for i, shot in shots {
-    due_ms += shot.interval_ms
+  for turn in drill.turns {
+    due_ms += turn.rest_ms + drill.shots[turn.shot].interval_ms
     times.push(due_ms)
-    if solutions[i] is :found(_) { due_ms = 0 }
+    if solutions[turn.shot] is :found(_) { due_ms = 0 }
   }
 
   times

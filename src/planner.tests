@@ -29,10 +29,11 @@ test "a shot with no setting keeps its place, and the others are planned around 
   expect arcs_for("0 0 none 1\n0 800 back:40 2\n0 0 none 0\n0 800 top:40 0.9\n0 0 none 1")
     == [none, :low, none, :medium, none]
   expect arcs_for("0 0 none 1") == [none]
-  expect plan([]).is_empty()
+  expect plan(drill.parse("")).is_empty()
 }
 
-test "the machine has a skipped shot's time to get ready in" {
+test "the machine has a skipped shot's time, or a rest's, to get ready in" {
+  expect arcs_for("0 800 back:40 2\nrest 9\n0 800 top:40 0.9") == [:low, :low]
   expect arcs_for("0 800 back:40 2\n0 0 none 9\n0 800 top:40 0.9") == [:low, none, :low]
 }
 
@@ -66,6 +67,10 @@ fn Action.setting(self) -> Setting? {
   if self is :throw(setting, _) { setting } else { none }
 }
 
+fn once_each(shots: [Shot]) -> Drill {
+  Drill { shots, turns: List.filled_by(shots.size, shot => Turn { shot }) }
+}
+
 // Nearly half of the shots have shortcuts, and some are too near the net for a setting.
 fn random_shots(count: Int, seed: u32) -> List<Shot> {
   var rng = random.new(seed)
@@ -83,7 +88,8 @@ fn random_shots(count: Int, seed: u32) -> List<Shot> {
 test "no other choice of arcs and shortcuts is better" (seed: u32) {
   set_time_limit(120s)
   shots = random_shots(4, seed)
-  expect cost_of(shots, plan(shots).map(step => step.action.setting())) == lowest_cost(shots, [])
+  expect cost_of(shots, plan(once_each(shots)).map(step => step.action.setting()))
+    == lowest_cost(shots, [])
 }
 
 test "a long drill never waits longer than it would without shortcuts" (seed: u32) {
@@ -93,6 +99,7 @@ test "a long drill never waits longer than it would without shortcuts" (seed: u3
     :not_found(obstacle) => :not_found(obstacle)
   })
 
-  without = choose(usual, due_times(shots, usual)).map(action => action.setting())
-  expect cost_of(shots, plan(shots).map(step => step.action.setting())) <= cost_of(shots, without)
+  without = choose(usual, due_times(once_each(shots), usual)).map(action => action.setting())
+  expect cost_of(shots, plan(once_each(shots)).map(step => step.action.setting()))
+    <= cost_of(shots, without)
 }

@@ -1,6 +1,6 @@
 // The records here are made by hand, so that every figure in the output can be worked out by hand.
 import ./court { Spot }
-import ./drill { Spin }
+import ./drill { Spin, Turn }
 import ./flight { Crossing, Flight }
 import ./pose { Pose }
 
@@ -10,6 +10,7 @@ const shot = Shot {
   interval_ms: 1000,
 }
 
+const turn = Turn { shot: 6 }
 const shot_pose = Pose { top: 2_400_499, bottom: 1_599_501, pan: -1234, tilt: 9995, roll: -45_000 }
 
 // The ball lands 3 mm to the right of its spot, and 4 mm short.
@@ -17,10 +18,12 @@ fn thrown(at_ms: Int, wait_ms: Int) -> Entry {
   crossing = Crossing { clearance: 70_000, hits_net: false }
   landing = Flight { across: -97_000, depth: 896_000, crossing }
   throw = Throw { pose: shot_pose, flight: landing, wait_ms, slowest: :feeder }
-  Entry { shot, at_ms, outcome: :thrown(throw) }
+  Entry { turn, shot, at_ms, outcome: :thrown(throw) }
 }
 
-fn skipped(at_ms: Int) -> Entry { Entry { shot, at_ms, outcome: :skipped(:out_of_reach) } }
+fn skipped(at_ms: Int) -> Entry {
+  Entry { turn, shot, at_ms, outcome: :skipped(:out_of_reach) }
+}
 
 test "a thrown ball's row, with the shortest wait" {
   expect drill_row(7, thrown(1001, 1))
@@ -40,7 +43,7 @@ test summary {
 fn planned_row(change_ms: Int) -> Text {
   changeover = Changeover { ms: change_ms, slowest: :head }
   action = planner.Action.throw(Setting { arc: :high, pose: shot_pose }, changeover)
-  plan_row(7, Step { shot, due_ms: 1000, action }).join(" ")
+  plan_row(7, Step { turn, shot, due_ms: 1000, action }).join(" ")
 }
 
 test planned_row {
@@ -49,7 +52,7 @@ test planned_row {
 }
 
 test "a plan gives the reason for each shot that has no setting" {
-  steps = Obstacle.all.map(obstacle => Step { shot, due_ms: 1000, action: :skip(obstacle) })
+  steps = Obstacle.all.map(obstacle => Step { turn, shot, due_ms: 1000, action: :skip(obstacle) })
   expect plan_text(steps).lines()[7..] == [
     "",
     "No setting for shot 1: the wheels can't run fast enough for this much spin on any of the three arcs.",

@@ -1,7 +1,7 @@
 // Runs a planned drill on the simulated machine.
 
 import ./court { Spot }
-import ./drill { Shot }
+import ./drill { Shot, Turn }
 import ./flight { Flight, fly, is_in_play, millimeter }
 import ./machine { Machine, Millis, Part, holdup_at, is_within_tolerance }
 import ./motion { pose_at }
@@ -19,11 +19,11 @@ pub data Throw { pose: Pose, flight: Flight, wait_ms: Int, slowest: Part }
 pub type Outcome = thrown(Throw) | skipped(Obstacle)
 
 // The time is from the start of the drill. A shot that's skipped has the last ball's.
-pub data Entry { shot: Shot, at_ms: Int, outcome: Outcome }
+pub data Entry { turn: Turn, shot: Shot, at_ms: Int, outcome: Outcome }
 
 // Whether an entry is a true account of a step that began at this time, and after this ball.
 spec fn carries_out(entry: Entry, step: Step, start_ms: Int, last_ball: Pose?) -> Bool {
-  entry.shot == step.shot and match step.action {
+  entry.turn == step.turn and entry.shot == step.shot and match step.action {
     :throw(setting, _) => entry.outcome is :thrown(throw)
       and is_true_throw(throw, last_ball, setting.pose, step.shot.spot, step.due_ms)
       and entry.at_ms == start_ms + step.due_ms + throw.wait_ms
@@ -98,10 +98,13 @@ spec fn end_ms(entries: [Entry], count: Int) -> Int {
   if 0 < count <= entries.size { entries[count - 1].at_ms } else { 0 }
 }
 
-// All the intervals that the coach wrote for these shots, and all the waits that are shown.
+// All the rests and intervals that the coach wrote for these shots, and all the waits that are
+// shown.
 spec fn accounted_ms(entries: [Entry]) -> Int {
   entries.sum(entry => {
-    entry.shot.interval_ms + if entry.outcome is :thrown(throw) { throw.wait_ms } else { 0 }
+    entry.turn.rest_ms
+      + entry.shot.interval_ms
+      + if entry.outcome is :thrown(throw) { throw.wait_ms } else { 0 }
   })
 }
 
@@ -119,7 +122,7 @@ pub fn run(steps: [Step]) -> List<Entry> {
     carries_out(entry, steps[i], end_ms(result, i), last_ball_in(result[..i]))
   }
 
-  // No interval is lost or counted twice, whichever shots are skipped, and no delay goes unshown.
+  // No rest or interval is lost or counted twice, whatever is skipped, and no delay goes unshown.
   claim every i, entry in result {
     if entry.outcome is :thrown(throw) {
       throw.wait_ms >= 0 and entry.at_ms == accounted_ms(result[..i + 1])
@@ -146,7 +149,7 @@ pub fn run(steps: [Step]) -> List<Entry> {
       :skip(obstacle) => :skipped(obstacle)
     }
 
-    entries.push(Entry { shot: step.shot, at_ms: clock_ms, outcome })
+    entries.push(Entry { turn: step.turn, shot: step.shot, at_ms: clock_ms, outcome })
   }
 
   entries

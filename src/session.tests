@@ -1,5 +1,5 @@
 import random
-import ./drill { Spin, SpinKind }
+import ./drill { Drill, Spin, SpinKind }
 import ./guesses
 import ./search
 
@@ -33,6 +33,11 @@ test "a skipped shot's interval goes to the next ball, and to no later one" {
     == [1000, 1000, 7000, 8000]
 }
 
+test "a rest is added to the next ball's time, past any skipped shots" {
+  expect times_for("rest 3\n0 900 none 1\nrest 2\n0 0 none 5\nrest 0.5\n0 900 none 1\n0 900 none 1")
+    == [4000, 4000, 12_500, 13_500]
+}
+
 test "the longest intervals add up" {
   expect times_for("0 900 none 4294967.295\n0 900 none 4294967.295") == [4294967295, 8589934590]
 }
@@ -47,7 +52,7 @@ test "a ball can be due after millions of the longest intervals" {
 
 test "in a hurried drill, every ball is good and waits as the plan forecast" (seed: u32) {
   var rng = random.new(seed)
-  steps = planner.plan(List.filled_by(8, _ => Shot {
+  shots = List.filled_by(8, _ => Shot {
     spot: Spot { across_mm: rng.below(1525) - 762, depth_mm: rng.below(1371) },
     spin: if rng.below(4) == 0 {
       drill.no_spin
@@ -55,8 +60,9 @@ test "in a hurried drill, every ball is good and waits as the plan forecast" (se
       Spin { kind: SpinKind.all[rng.below(8)], turns_per_second: u16(rng.below(110)) }
     },
     interval_ms: u32(rng.below(1500)),
-  }))
+  })
 
+  steps = planner.plan(Drill { shots, turns: List.filled_by(8, shot => Turn { shot }) })
   for i, entry in run(steps) {
     :throw(_, forecast) = steps[i].action else continue
     :thrown(throw) = entry.outcome else panic("a planned shot wasn't thrown")

@@ -264,7 +264,7 @@ test "a spot that some setting reaches on an arc is found on that arc" {
 
 // The claims take a word's direction and roll from SpinKind, so this is what checks that table.
 fn twist_and_roll(word: Str) -> (Int, Int) {
-  shot = drill.parse("0 900 {word} 1")[0]
+  shot = drill.parse("0 900 {word} 1").shots[0]
   :found(settings) = solve(shot.spot, shot.spin) else panic("no setting")
   pose = settings[0].pose
   ((pose.top - pose.bottom) / rpm, pose.roll / degree)
@@ -297,7 +297,7 @@ test "a named arc offers just what it does unnamed, whatever the others do" (
 }
 
 fn reason_for(line: Str) -> Text? {
-  shot = drill.parse(line)[0]
+  shot = drill.parse(line).shots[0]
   :not_found(obstacle) = solve(shot.spot, shot.spin, shot.arc) else return none
   obstacle.reason(shot.arc)
 }
