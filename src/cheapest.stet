@@ -5,7 +5,7 @@
 // judged until then. So a stretch of shots keeps its least cost for each pair of settings at its
 // two ends, and two stretches are joined once no change to come involves the shot between them.
 
-import ./machine { Changeover, Millis }
+import ./machine { Millis }
 import ./pose { Pose }
 import ./solver { Setting }
 

@@ -8,12 +8,12 @@ import system
 import tasks
 import ./drill { Drill }
 import ./machine
-import ./planner { Step }
+import ./planner { Plan }
 import ./report
 import ./session
 
 // A drill never starts until its plan, which names each shot that has no setting, has been written.
-claim before session.run(steps) { print_plan(steps) returned _ }
+claim before session.run(plan) { print_plan(plan) returned _ }
 
 // There's no other way to throw a ball.
 claim never uses machine.Machine.release except [session.run]
@@ -52,22 +52,22 @@ fn print(text: Str) {
   io.write_stdout(text) catch e { fail Failure.write_failed("the output is incomplete: {e}") }
 }
 
-fn print_plan(steps: [Step]) {
-  claim if succeeds { io.printed() == report.plan_text(steps).bytes }
+fn print_plan(plan: Plan) {
+  claim if succeeds { io.printed() == report.plan_text(plan).bytes }
 
-  print(report.plan_text(steps))
+  print(report.plan_text(plan))
 }
 
 fn print_help(lines: [LogLine]) { print(lines.map(line => "{line}\n").join("")) }
 
 // Whether the output is just this plan, followed by the record of running it if that was wanted.
-spec fn has_printed(steps: [Step], is_plan_only: Bool) -> Bool {
-  plan = report.plan_text(steps).bytes
+spec fn has_printed(plan: Plan, is_plan_only: Bool) -> Bool {
+  plan_text = report.plan_text(plan).bytes
   if is_plan_only {
-    io.printed() == plan
+    io.printed() == plan_text
   } else {
     any session.run(ran) returned entries {
-      ran == steps and io.printed() == plan + "\n" + report.drill_text(entries).bytes
+      ran == plan and io.printed() == plan_text + "\n" + report.drill_text(entries).bytes
     }
   }
 }
@@ -82,17 +82,19 @@ fn run(options: Options) -> u8 {
   claim session.run.calls.size <= if options.plan { 0 } else { 1 }
 
   claim if succeeds {
-    any planner.plan(_) returned steps { has_printed(steps, options.plan) }
+    any planner.plan(_) returned plan { has_printed(plan, options.plan) }
   }
 
   claim if succeeds {
-    any planner.plan(_) returned steps { result == Int(steps.any(step => step.action is :skip(_))) }
+    any planner.plan(_) returned plan {
+      result == Int(plan.rows.any(row => row.action is :skip(_)))
+    }
   }
 
-  steps = planner.plan(read_drill(options.file))
-  print_plan(steps)
-  if not options.plan { print("\n{report.drill_text(session.run(steps))}") }
-  if steps.any(step => step.action is :skip(_)) { 1 } else { 0 }
+  plan = planner.plan(read_drill(options.file))
+  print_plan(plan)
+  if not options.plan { print("\n{report.drill_text(session.run(plan))}") }
+  if plan.rows.any(row => row.action is :skip(_)) { 1 } else { 0 }
 }
 
 // Prints the message on standard error, with any control characters escaped, and returns the code.

@@ -4,18 +4,25 @@
 // time that a change of spin takes depends on the arcs on both sides of it. It depends on shortcuts
 // in the same way, since they give the same ball from another roll of the head.
 
-part least_wait
-
+import ./cheapest { Change, Tally }
 import ./drill { Drill, Shot, Turn }
-import ./machine { Changeover, Millis }
+import ./machine { Millis }
 import ./pose { Pose }
 import ./solver { Obstacle, Setting, Solution }
 
-// The changeover is a forecast, which supposes that the last ball left exactly on its setting.
-pub type Action = throw(Setting, Changeover) | skip(Obstacle)
+pub type Action = throw(Setting) | skip(Obstacle)
 
-// A shot is due this long after the last ball, or after the start if there was none.
+// How often a shot comes up, and its longest change and longest wait. It supposes that each ball
+// leaves exactly on its setting.
+pub data Forecast { times: Size = 0, change_ms: Int = 0, wait_ms: Int = 0 }
+
+// What's done with a shot, in all of its turns.
+pub data Row { shot: Shot, action: Action, forecast: Forecast }
+
+// A turn is due this long after the last ball, or after the start if there was none.
 pub data Step { turn: Turn, shot: Shot, due_ms: Millis, action: Action }
+
+pub data Plan { rows: List<Row>, steps: List<Step> }
 
 // Whether each shot is due after its own interval and the rests before it, and all the time of the
 // shots skipped just before it.
@@ -30,104 +37,104 @@ pub spec fn skipped_ms(steps: [Step], at: Int) -> Int {
   if steps.get(at - 1) is some(before) and before.action is :skip(_) { before.due_ms } else { 0 }
 }
 
-// Whether these actions could begin a plan: each shot that has settings is thrown with one of them,
-// and its change is forecast from the ball before.
+// Whether these actions could be a plan: each shot that has settings is thrown with one of them.
 spec fn is_possible(actions: [Action], solutions: [Solution]) -> Bool {
-  claim if result {
-    every i, action in actions { i < solutions.size and is_offered(action, solutions[i]) }
-  }
-
-  last = actions.last() else return true
-  before = actions[..actions.size - 1]
-  solution = solutions.get(before.size) else return false
-  is_possible(before, solutions)
-    and is_offered(last, solution)
-    and if last is :throw(setting, changeover) {
-      changeover == machine.forecast(last_ball_in(before), setting.pose)
-    }
+  actions.size == solutions.size and every i, action in actions { is_offered(action, solutions[i]) }
 }
 
 spec fn is_offered(action: Action, solution: Solution) -> Bool {
   match action {
-    :throw(setting, _) => solution is :found(settings) and settings.has(setting)
+    :throw(setting) => solution is :found(settings) and settings.has(setting)
     :skip(obstacle) => solution == :not_found(obstacle)
   }
 }
 
-spec fn last_ball_in(actions: [Action]) -> Pose? {
-  last = try actions.last()
-  if last is :throw(setting, _) { setting.pose } else { last_ball_in(actions[..actions.size - 1]) }
+spec fn last_ball_in(turns: [Turn], actions: [Action]) -> Pose? {
+  last = try turns.last()
+  if actions.get(last.shot) is some(:throw(setting)) { return setting.pose }
+  last_ball_in(turns[..turns.size - 1], actions)
 }
 
-spec fn total_wait_ms(actions: [Action], due_ms: [Millis]) -> Int {
-  last = actions.last() else return 0
-  before = actions[..actions.size - 1]
-  total_wait_ms(before, due_ms)
-    + if last is :throw(_, changeover) and due_ms.get(before.size) is some(due) {
-      max(changeover.ms - due, 0)
+// The forecast waits of every ball in these turns, if each shot always has its action.
+spec fn total_wait_ms(turns: [Turn], due_ms: [Millis], actions: [Action]) -> Int {
+  last = turns.last() else return 0
+  before = turns[..turns.size - 1]
+  total_wait_ms(before, due_ms, actions)
+    + if actions.get(last.shot) is some(:throw(setting)) and due_ms.get(before.size) is some(due) {
+      max(machine.forecast(last_ball_in(before, actions), setting.pose).ms - due, 0)
     } else {
       0
     }
 }
 
 // Whether these actions are a plan, and no other choice of settings would be forecast to wait less.
-spec fn waits_least(actions: [Action], solutions: [Solution], due_ms: [Millis]) -> Bool {
-  actions.size == solutions.size and is_possible(actions, solutions) and every other: List<Action> {
-    if other.size == solutions.size and is_possible(other, solutions) {
-      total_wait_ms(actions, due_ms) <= total_wait_ms(other, due_ms)
+spec fn waits_least(
+  actions: [Action],
+  solutions: [Solution],
+  turns: [Turn],
+  due_ms: [Millis],
+) -> Bool {
+  is_possible(actions, solutions) and every other: List<Action> {
+    if is_possible(other, solutions) {
+      total_wait_ms(turns, due_ms, actions) <= total_wait_ms(turns, due_ms, other)
     }
   }
 }
 
-// The best way found to reach one setting of a shot: from which setting of the last shot that's
-// thrown, and how long that change takes.
-data Link { from: Size, changeover: Changeover }
-
-// Where a series of choices leaves the machine. Less waiting wins, then lower arcs, and then rolls
-// that are nearer the usual ones.
-type Route { last_ball: Pose?, wait_ms: Int, height: Int, roll_offset: Int }
-
-fn Route.cost(self) -> (Int, Int, Int) { (@wait_ms, @height, @roll_offset) }
-
-pub fn plan(drill: Drill) -> List<Step> {
+pub fn plan(drill: Drill) -> Plan {
   claim terminates
-  claim result.size == drill.turns.size
-  claim every i, step in result {
-    step.turn == drill.turns[i] and step.shot == drill.shots[step.turn.shot]
+  claim result.rows.size == drill.shots.size and result.steps.size == drill.turns.size
+  claim every i, row in result.rows { row.shot == drill.shots[i] }
+  claim every i, step in result.steps { step.turn == drill.turns[i] }
+  claim keeps_intervals(result.steps)
+
+  // A shot is the same ball in every round, and it's the one that its row shows.
+  claim every step in result.steps {
+    result.rows.get(step.turn.shot) is some(row)
+      and step.shot == row.shot
+      and step.action == row.action
   }
 
-  claim keeps_intervals(result)
-
   // A shot is skipped only if the solver found nothing, and otherwise gets one of its own settings.
-  claim every step in result {
-    match step.action {
-      :throw(setting, _) => solver.delivers(setting.pose, step.shot.spot, step.shot.spin)
-        and solver.solve(step.shot.spot, step.shot.spin, step.shot.arc) is :found(settings)
-        and settings.has(setting)
-      :skip(obstacle) =>
-        solver.solve(step.shot.spot, step.shot.spin, step.shot.arc) == :not_found(obstacle)
+  claim every row in result.rows {
+    is_offered(row.action, solver.solve(row.shot.spot, row.shot.spin, row.shot.arc))
+  }
+
+  claim every step in result.steps {
+    if step.action is :throw(setting) {
+      solver.delivers(setting.pose, step.shot.spot, step.shot.spin)
     }
   }
 
   // A shot is never thrown on another arc than the one that it names.
-  claim every step in result {
-    if step.action is :throw(setting, _) and step.shot.arc is some(arc) { setting.arc == arc }
+  claim every step in result.steps {
+    if step.action is :throw(setting) and step.shot.arc is some(arc) { setting.arc == arc }
   }
 
   // No other plan waits less, and that includes every plan without shortcuts.
   claim waits_least(
-    result.map(step => step.action),
-    result.map(step => solver.solve(step.shot.spot, step.shot.spin, step.shot.arc)),
-    result.map(step => step.due_ms),
+    result.rows.map(row => row.action),
+    drill.shots.map(shot => solver.solve(shot.spot, shot.spin, shot.arc)),
+    drill.turns,
+    result.steps.map(step => step.due_ms),
   )
 
   solutions = drill.shots.map(shot => solver.solve(shot.spot, shot.spin, shot.arc))
   due_ms = due_times(drill, solutions)
-  actions = choose(drill.turns.map(turn => solutions[turn.shot]), due_ms)
-  List.filled_by(drill.turns.size, i => {
+  actions = choose(solutions, drill.turns, due_ms)
+  steps = List.filled_by(drill.turns.size, i => {
     turn = drill.turns[i]
-    Step { turn, shot: drill.shots[turn.shot], due_ms: due_ms[i], action: actions[i] }
+    Step { turn, shot: drill.shots[turn.shot], due_ms: due_ms[i], action: actions[turn.shot] }
   })
+
+  forecasts = forecast_shots(steps, drill.shots.size)
+  rows = List.filled_by(drill.shots.size, i => Row {
+    shot: drill.shots[i],
+    action: actions[i],
+    forecast: forecasts[i],
+  })
+
+  Plan { rows, steps }
 }
 
 // A shot with no setting passes its time on to the next one.
@@ -152,70 +159,47 @@ fn due_times(drill: Drill, solutions: [Solution]) -> List<Millis> {
   times
 }
 
-// Finds the cheapest route through the shots' settings. It goes forward, keeping the best route to
-// each setting of the latest shot, and then follows the links back from the best of the last.
-fn choose(solutions: [Solution], due_ms: [Millis]) -> List<Action> {
-  proved require due_ms.size == solutions.size
+// Returns an action for each shot.
+fn choose(solutions: [Solution], turns: [Turn], due_ms: [Millis]) -> List<Action> {
+  proved require due_ms.size == turns.size
   proved require every solution in solutions {
     if solution is :found(settings) { settings.size > 0 }
   }
 
-  claim waits_least(result, solutions, due_ms)
-  claim every i, action in result { is_offered(action, solutions[i]) }
+  claim waits_least(result, solutions, turns, due_ms)
 
-  var routes: List<Route> = [Route { last_ball: none, wait_ms: 0, height: 0, roll_offset: 0 }]
-  var links = List<List<Link>>()
-  for i, solution in solutions {
-    invariant links.size == i
-    invariant are_traced(routes, links, solutions, due_ms)
-    invariant are_best(routes, i, solutions, due_ms)
-
-    :found(settings) = solution else {
-      proof skip_keeps_routes(routes, links, solutions, due_ms)
-      links.push([])
-      continue
-    }
-
-    best = settings.map(setting => best_route(routes, setting, due_ms[i]))
-    routes = best.map(((route, _)) => route)
-    links.push(best.map(((_, link)) => link))
-  }
-
-  var setting = routes.find_min_by(route => route.cost()) else panic("there's always a route")
-  spec chosen = traced(links, solutions, setting)
-
-  var actions = List<Action>()
-  for i, solution in reverse solutions {
-    invariant chosen == traced(links[..i], solutions, setting) + actions.reversed()
-
-    match solution {
-      :found(settings) => {
-        link = links[i][setting]
-        actions.push(:throw(settings[setting], link.changeover))
-        setting = link.from
-      }
-      :not_found(obstacle) => actions.push(:skip(obstacle))
-    }
-  }
-
-  actions.reversed()
+  offers: List<List<Setting>> =
+    solutions.map(solution => if solution is :found(settings) { settings } else { [] })
+  picks = cheapest.choose(offers, tally_changes(solutions, turns, due_ms))
+  List.filled_by(solutions.size, i => match solutions[i] {
+    :found(settings) => Action.throw(settings[picks[i]])
+    :not_found(obstacle) => :skip(obstacle)
+  })
 }
 
-// Extends each route to this setting, and returns the cheapest.
-fn best_route(routes: [Route], setting: Setting, due_ms: Millis) -> (Route, Link) {
-  claim is_best_extension(result.0, result.1, routes, setting, due_ms)
+// However many rounds there are, a drill has only a few different changes for each line.
+fn tally_changes(solutions: [Solution], turns: [Turn], due_ms: [Millis]) -> List<Tally> {
+  var counts = Map<Change, Int>(), from = cheapest.start
+  for i, turn in turns {
+    if solutions[turn.shot] is :not_found(_) { continue }
+    counts.increment(Change { from, to: turn.shot, due_ms: due_ms[i] })
+    from = turn.shot
+  }
 
-  extended = List.filled_by(routes.size, from => {
-    changeover = machine.forecast(routes[from].last_ball, setting.pose)
-    route = Route {
-      last_ball: setting.pose,
-      wait_ms: routes[from].wait_ms + changeover.wait_ms(due_ms),
-      height: routes[from].height + setting.arc.clearance_mm,
-      roll_offset: routes[from].roll_offset + setting.roll_offset,
-    }
+  counts.map((change, times) => Tally { change, times })
+}
 
-    (route, Link { from, changeover })
-  })
+fn forecast_shots(steps: [Step], shot_count: Size) -> List<Forecast> {
+  var forecasts = List.filled(shot_count, Forecast {}), last_ball: Pose? = none
+  for step in steps {
+    edit forecast = forecasts[step.turn.shot]
+    forecast.times += 1
+    :throw(setting) = step.action else continue
+    changeover = machine.forecast(last_ball, setting.pose)
+    forecast.change_ms = max(forecast.change_ms, changeover.ms)
+    forecast.wait_ms = max(forecast.wait_ms, changeover.wait_ms(step.due_ms))
+    last_ball = setting.pose
+  }
 
-  extended.min_by(((route, _)) => route.cost()) else panic("there's always a route")
+  forecasts
 }

@@ -5,8 +5,8 @@ import ./guesses { Arc }
 import ./machine { Machine }
 
 fn arcs_for(text: Str) -> List<Arc?> {
-  plan(drill.parse(text)).map(step => {
-    if step.action is :throw(setting, _) { some(setting.arc) } else { none }
+  plan(drill.parse(text)).steps.map(step => {
+    if step.action is :throw(setting) { some(setting.arc) } else { none }
   })
 }
 
@@ -29,7 +29,7 @@ test "a shot with no setting keeps its place, and the others are planned around 
   expect arcs_for("0 0 none 1\n0 800 back:40 2\n0 0 none 0\n0 800 top:40 0.9\n0 0 none 1")
     == [none, :low, none, :medium, none]
   expect arcs_for("0 0 none 1") == [none]
-  expect plan(drill.parse("")).is_empty()
+  expect plan(drill.parse("")).steps.is_empty()
 }
 
 test "the machine has a skipped shot's time, or a rest's, to get ready in" {
@@ -64,7 +64,7 @@ fn lowest_cost(shots: [Shot], so_far: List<Setting?>) -> (Int, Int, Int) {
 }
 
 fn Action.setting(self) -> Setting? {
-  if self is :throw(setting, _) { setting } else { none }
+  if self is :throw(setting) { setting } else { none }
 }
 
 fn once_each(shots: [Shot]) -> Drill {
@@ -88,7 +88,7 @@ fn random_shots(count: Int, seed: u32) -> List<Shot> {
 test "no other choice of arcs and shortcuts is better" (seed: u32) {
   set_time_limit(120s)
   shots = random_shots(4, seed)
-  expect cost_of(shots, plan(once_each(shots)).map(step => step.action.setting()))
+  expect cost_of(shots, plan(once_each(shots)).steps.map(step => step.action.setting()))
     == lowest_cost(shots, [])
 }
 
@@ -99,7 +99,8 @@ test "a long drill never waits longer than it would without shortcuts" (seed: u3
     :not_found(obstacle) => :not_found(obstacle)
   })
 
-  without = choose(usual, due_times(once_each(shots), usual)).map(action => action.setting())
-  expect cost_of(shots, plan(once_each(shots)).map(step => step.action.setting()))
+  without = choose(usual, once_each(shots).turns, due_times(once_each(shots), usual))
+    .map(action => action.setting())
+  expect cost_of(shots, plan(once_each(shots)).steps.map(step => step.action.setting()))
     <= cost_of(shots, without)
 }

@@ -3,8 +3,8 @@
 import ./drill { Seconds, Shot }
 import ./fixed { Vector, degree }
 import ./flight { is_in_play, meter, millimeter }
-import ./machine { Changeover, Millis }
-import ./planner { Step }
+import ./planner { Forecast, Plan, Row }
+import ./machine
 import ./pose { rpm }
 import ./session { Entry, Throw }
 import ./solver { Obstacle, Setting }
@@ -67,24 +67,24 @@ const plan_columns: List<Column> = [
   Column { title: "wait", unit: "s" },
 ]
 
-pub fn plan_text(steps: [Step]) -> Text {
-  // Each step has one row, in order.
-  claim ends_rows_at(result, first_row + steps.size)
-  claim every i, step in steps {
-    shows(result.parts('\n')[first_row + i], plan_row(i + 1, step))
+pub fn plan_text(plan: Plan) -> Text {
+  // Each shot has one row, in order.
+  claim ends_rows_at(result, first_row + plan.rows.size)
+  claim every i, row in plan.rows {
+    shows(result.parts('\n')[first_row + i], plan_row(i + 1, row))
   }
 
-  claim every i, step in steps {
-    if step.action is :skip(obstacle) { result.contains(warning(i + 1, step.shot, obstacle)) }
+  claim every i, row in plan.rows {
+    if row.action is :skip(obstacle) { result.contains(warning(i + 1, row.shot, obstacle)) }
   }
 
-  rows = List.filled_by(steps.size, i => plan_row(i + 1, steps[i]))
+  rows = List.filled_by(plan.rows.size, i => plan_row(i + 1, plan.rows[i]))
   var warnings = ""
-  for i, step in steps {
-    if step.action is :skip(obstacle) { warnings.add(warning(i + 1, step.shot, obstacle)) }
+  for i, row in plan.rows {
+    if row.action is :skip(obstacle) { warnings.add(warning(i + 1, row.shot, obstacle)) }
   }
 
-  section("Plan for {steps.size.with_noun("shot")}", plan_columns, rows, warnings)
+  section("Plan for {plan.rows.size.with_noun("shot")}", plan_columns, rows, warnings)
 }
 
 fn warning(number: Int, shot: Shot, obstacle: Obstacle) -> Text {
@@ -94,30 +94,29 @@ fn warning(number: Int, shot: Shot, obstacle: Obstacle) -> Text {
   "No setting for shot {number}: {obstacle.reason(shot.arc)}.\n"
 }
 
-fn plan_row(number: Int, step: Step) -> List<Text> {
+fn plan_row(number: Int, row: Row) -> List<Text> {
   claim fits_on_a_line(result)
 
   // It begins with the shot as it was asked for, and only has a setting if it will be thrown.
-  claim result.size == if step.action is :skip(_) { 5 } else { 12 }
+  claim result.size == if row.action is :skip(_) { 5 } else { 12 }
   claim result[0] == signed_decimal(number)
-    and result[1] == signed_decimal(step.shot.spot.across_mm)
-    and result[2] == signed_decimal(step.shot.spot.depth_mm)
+    and result[1] == signed_decimal(row.shot.spot.across_mm)
+    and result[2] == signed_decimal(row.shot.spot.depth_mm)
 
-  shot = step.shot
+  shot = row.shot
   asked: List<Text> = [
     "{number}",
     "{shot.spot.across_mm}",
     "{shot.spot.depth_mm}",
     shot.spin.label(),
   ]
-  match step.action {
-    :throw(setting, changeover) => asked + setting_cells(setting, changeover, step.due_ms)
+  match row.action {
+    :throw(setting) => asked + setting_cells(setting, row.forecast)
     :skip(_) => asked + ["-"]
   }
 }
 
-fn setting_cells(setting: Setting, changeover: Changeover, due_ms: Millis) -> List<Text> {
-  wait_ms = changeover.wait_ms(due_ms)
+fn setting_cells(setting: Setting, forecast: Forecast) -> List<Text> {
   [
     setting.arc.name,
     whole(setting.pose.top, rpm),
@@ -125,8 +124,8 @@ fn setting_cells(setting: Setting, changeover: Changeover, due_ms: Millis) -> Li
     two_places(setting.pose.pan, degree),
     two_places(setting.pose.tilt, degree),
     whole(setting.pose.roll, degree),
-    seconds(changeover.ms),
-    if wait_ms > 0 { seconds(wait_ms) } else { "-" },
+    seconds(forecast.change_ms),
+    if forecast.wait_ms > 0 { seconds(forecast.wait_ms) } else { "-" },
   ]
 }
 
@@ -143,11 +142,9 @@ const drill_columns: List<Column> = [
 pub fn drill_text(entries: [Entry]) -> Text {
   // Each entry has one row, in order.
   claim ends_rows_at(result, first_row + entries.size)
-  claim every i, entry in entries {
-    shows(result.parts('\n')[first_row + i], drill_row(i + 1, entry))
-  }
+  claim every i, entry in entries { shows(result.parts('\n')[first_row + i], drill_row(entry)) }
 
-  rows = List.filled_by(entries.size, i => drill_row(i + 1, entries[i]))
+  rows = entries.map(entry => drill_row(entry))
   flights = entries.filter_map(entry => {
     if entry.outcome is :thrown(throw) { some(throw.flight) } else { none }
   })
@@ -155,11 +152,11 @@ pub fn drill_text(entries: [Entry]) -> Text {
   section("Drill", drill_columns, rows, "{table_map.draw(flights)}\n{summary(entries)}")
 }
 
-fn drill_row(number: Int, entry: Entry) -> List<Text> {
+fn drill_row(entry: Entry) -> List<Text> {
   claim fits_on_a_line(result)
 
   // It has the shot's number, and then its time, its landing and any wait, or says it was skipped.
-  claim result.size == 7 and result[0] == signed_decimal(number)
+  claim result.size == 7 and result[0] == signed_decimal(entry.turn.shot + 1)
   claim match entry.outcome {
     :thrown(throw) => result[1] == fixed_point_text(entry.at_ms, 3)
       and is_nearest_mm(result[3], throw.flight.across)
@@ -168,6 +165,7 @@ fn drill_row(number: Int, entry: Entry) -> List<Text> {
     :skipped(_) => result[6] == "skipped, as it has no setting"
   }
 
+  number = entry.turn.shot + 1
   match entry.outcome {
     :thrown(throw) => [
       "{number}",

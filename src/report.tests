@@ -26,12 +26,12 @@ fn skipped(at_ms: Int) -> Entry {
 }
 
 test "a thrown ball's row, with the shortest wait" {
-  expect drill_row(7, thrown(1001, 1))
+  expect drill_row(thrown(1001, 1))
     == ["7", "1.001", "6.28", "-97", "896", "5", "waited 0.001 s for the feeder"]
 }
 
 test "a time is shown in full, however long it is" {
-  expect drill_row(7, thrown(1 << 62, 0))[1] == "4611686018427387.904"
+  expect drill_row(thrown(1 << 62, 0))[1] == "4611686018427387.904"
 }
 
 test summary {
@@ -41,9 +41,9 @@ test summary {
 }
 
 fn planned_row(change_ms: Int) -> Text {
-  changeover = Changeover { ms: change_ms, slowest: :head }
-  action = planner.Action.throw(Setting { arc: :high, pose: shot_pose }, changeover)
-  plan_row(7, Step { turn, shot, due_ms: 1000, action }).join(" ")
+  forecast = Forecast { times: 1, change_ms, wait_ms: change_ms - 1000 }
+  action = planner.Action.throw(Setting { arc: :high, pose: shot_pose })
+  plan_row(7, Row { shot, action, forecast }).join(" ")
 }
 
 test planned_row {
@@ -52,8 +52,8 @@ test planned_row {
 }
 
 test "a plan gives the reason for each shot that has no setting" {
-  steps = Obstacle.all.map(obstacle => Step { turn, shot, due_ms: 1000, action: :skip(obstacle) })
-  expect plan_text(steps).lines()[7..] == [
+  rows = Obstacle.all.map(obstacle => Row { shot, action: :skip(obstacle), forecast: Forecast {} })
+  expect plan_text(Plan { rows, steps: [] }).lines()[7..] == [
     "",
     "No setting for shot 1: the wheels can't run fast enough for this much spin on any of the three arcs.",
     "No setting for shot 2: none of the three arcs over the net comes down there.",

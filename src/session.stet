@@ -5,7 +5,7 @@ import ./drill { Shot, Turn }
 import ./flight { Flight, fly, is_in_play, millimeter }
 import ./machine { Machine, Millis, Part, holdup_at, is_within_tolerance }
 import ./motion { pose_at }
-import ./planner { Step }
+import ./planner { Plan, Step }
 import ./pose { Pose }
 import ./solver { Obstacle }
 
@@ -24,7 +24,7 @@ pub data Entry { turn: Turn, shot: Shot, at_ms: Int, outcome: Outcome }
 // Whether an entry is a true account of a step that began at this time, and after this ball.
 spec fn carries_out(entry: Entry, step: Step, start_ms: Int, last_ball: Pose?) -> Bool {
   entry.turn == step.turn and entry.shot == step.shot and match step.action {
-    :throw(setting, _) => entry.outcome is :thrown(throw)
+    :throw(setting) => entry.outcome is :thrown(throw)
       and is_true_throw(throw, last_ball, setting.pose, step.shot.spot, step.due_ms)
       and entry.at_ms == start_ms + step.due_ms + throw.wait_ms
     :skip(obstacle) => entry.outcome == :skipped(obstacle) and entry.at_ms == start_ms
@@ -108,18 +108,18 @@ spec fn accounted_ms(entries: [Entry]) -> Int {
   })
 }
 
-pub fn run(steps: [Step]) -> List<Entry> {
-  proved require planner.keeps_intervals(steps)
-  proved require every step in steps {
-    if step.action is :throw(setting, _) {
+pub fn run(plan: Plan) -> List<Entry> {
+  proved require planner.keeps_intervals(plan.steps)
+  proved require every step in plan.steps {
+    if step.action is :throw(setting) {
       solver.delivers(setting.pose, step.shot.spot, step.shot.spin)
     }
   }
 
   claim terminates
-  claim result.size == steps.size
+  claim result.size == plan.steps.size
   claim every i, entry in result {
-    carries_out(entry, steps[i], end_ms(result, i), last_ball_in(result[..i]))
+    carries_out(entry, plan.steps[i], end_ms(result, i), last_ball_in(result[..i]))
   }
 
   // No rest or interval is lost or counted twice, whatever is skipped, and no delay goes unshown.
@@ -135,13 +135,13 @@ pub fn run(steps: [Step]) -> List<Entry> {
   }
 
   var machine = Machine.new(), clock_ms = 0, entries = List<Entry>()
-  for done, step in steps {
+  for done, step in plan.steps {
     invariant entries.size == done and clock_ms == end_ms(entries, done)
     invariant machine.elapsed_ms == 0 and machine.last_ball == last_ball_in(entries)
-    invariant clock_ms + planner.skipped_ms(steps, done) == accounted_ms(entries)
+    invariant clock_ms + planner.skipped_ms(plan.steps, done) == accounted_ms(entries)
 
     outcome: Outcome = match step.action {
-      :throw(setting, _) => {
+      :throw(setting) => {
         throw = throw_ball(edit machine, setting.pose, step.shot.spot, step.due_ms)
         clock_ms += step.due_ms + throw.wait_ms
         :thrown(throw)

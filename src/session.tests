@@ -43,8 +43,8 @@ test "the longest intervals add up" {
 }
 
 test "a ball can be due after millions of the longest intervals" {
-  step = planner.plan(drill.parse("0 900 none 1"))[0]
-  :throw(setting, _) = step.action else panic("no setting")
+  step = planner.plan(drill.parse("0 900 none 1")).steps[0]
+  :throw(setting) = step.action else panic("no setting")
   var machine = Machine.new()
   throw = throw_ball(edit machine, setting.pose, step.shot.spot, 1 << 62)
   expect throw.wait_ms == 0 and throw.pose == setting.pose
@@ -62,16 +62,16 @@ test "in a hurried drill, every ball is good and waits as the plan forecast" (se
     interval_ms: u32(rng.below(1500)),
   })
 
-  steps = planner.plan(Drill { shots, turns: List.filled_by(8, shot => Turn { shot }) })
-  for i, entry in run(steps) {
-    :throw(_, forecast) = steps[i].action else continue
+  plan = planner.plan(Drill { shots, turns: List.filled_by(8, shot => Turn { shot }) })
+  for i, entry in run(plan) {
+    if plan.rows[i].action is :skip(_) { continue }
     :thrown(throw) = entry.outcome else panic("a planned shot wasn't thrown")
     expect throw.flight.is_good()
     expect (throw.flight.across - entry.shot.spot.across_mm * 1000).abs() <= 10_000
     expect (throw.flight.depth - entry.shot.spot.depth_mm * 1000).abs() <= 25_000
 
     // The last ball may have left up to a tolerance off its setting, which is a millisecond's move.
-    expect (throw.wait_ms - forecast.wait_ms(steps[i].due_ms)).abs() <= 1
+    expect (throw.wait_ms - plan.rows[i].forecast.wait_ms).abs() <= 1
   }
 }
 
