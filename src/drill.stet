@@ -1,8 +1,10 @@
-// Reads a coach's drill, which has a shot or a rest on each line:
+// Reads a coach's drill, which has a shot, a rest or one end of a repeat on each line:
 //
 //   # across  depth  spin    interval  arc
-//   -400      1100   top:40  1.2
-//    400      1100   top:40  1.2       medium
+//   repeat 20
+//     -400    1100   top:40  1.2
+//      400    1100   top:40  1.2       medium
+//   end
 //   rest 30
 
 must not panic
@@ -33,8 +35,11 @@ pub const no_spin = Spin { kind: :top, turns_per_second: 0 }
 // chooses the arc, unless the coach named one.
 pub data Shot { spot: Spot, spin: Spin, interval_ms: u32, arc: Arc? = none }
 
+// How many rounds a repeat has, or which of them it's in.
+pub type Count = Int where 1 <= it <= 1000
+
 // What a line says. A blank one may have a comment.
-type Line = shot(Shot) | rest(u32) | blank | bad(Mistake)
+type Line = shot(Shot) | rest(u32) | repeat(Count) | end | blank | bad(Mistake)
 
 pub type Seconds = Decimal(3)
 
@@ -50,6 +55,12 @@ pub table Mistake | message: Str {
   bad_interval    | "INTERVAL must be from 0 to 4294967.295 seconds, with up to three decimals"
   bad_arc         | "a shot may only end with its arc, which is low, medium or high"
   bad_rest        | "expected rest SECONDS, from 0 to 4294967.295 with up to three decimals"
+  bad_repeat      | "expected repeat N, with a whole number from 1 to 1000"
+  bad_end         | "expected end, with nothing after it"
+  stray_end       | "this end has no repeat"
+  too_deep        | "repeats may only nest four deep"
+  empty_repeat    | "this repeat holds no shot"
+  endless_repeat  | "this repeat has no end"
 }
 
 pub data BadLine { number: Int, mistake: Mistake }
@@ -84,6 +95,8 @@ spec fn spells_line(words: [List<u8>], line: Line) -> Bool {
   match line {
     :shot(shot) => spells_shot(words, shot)
     :rest(ms) => words.size == 2 and words[0] == "rest" and spells_time(words[1], ms)
+    :repeat(count) => words.size == 2 and words[0] == "repeat" and spells_number(words[1], count)
+    :end => words.size == 1 and words[0] == "end"
     :blank => words.size == 0
     :bad(_) => false
   }
@@ -101,19 +114,26 @@ spec fn spells_time(word: [u8], ms: u32) -> Bool {
   word.utf8() is some(seconds) and Seconds.read(seconds) == Seconds.units(ms)
 }
 
-spec fn spells_spin(word: [u8], spin: Spin) -> Bool {
-  (name, some(digits)) = word.cut(':') else return word == "none" and spin == no_spin
+spec fn spells_number(digits: [u8], number: Int) -> Bool {
   digits.size > 0
     and (every digit in digits { '0' <= digit <= '9' })
-    and spin.turns_per_second == value_of_digits(digits, 10)
-    and any kind: SpinKind {
-      name == kind.word
-        and if spin.turns_per_second == 0 { spin == no_spin } else { spin.kind == kind }
-    }
+    and number == value_of_digits(digits, 10)
+}
+
+spec fn spells_spin(word: [u8], spin: Spin) -> Bool {
+  (name, some(digits)) = word.cut(':') else return word == "none" and spin == no_spin
+  spells_number(digits, spin.turns_per_second) and any kind: SpinKind {
+    name == kind.word
+      and if spin.turns_per_second == 0 { spin == no_spin } else { spin.kind == kind }
+  }
 }
 
 pub fn parse(input: [u8]) -> Drill {
   claim if succeeds { spells_drill(input, result) }
+
+  claim if succeeds and result.turns.any(turn => turn.is_in_repeat()) {
+    result.turns.size <= 100_000
+  }
 
   // No shot is hidden in what an editor would show as a line of its own.
   claim if succeeds {
@@ -143,6 +163,10 @@ fn parse_line(line: [u8]) -> Line {
     [] => :blank
     ["rest", seconds] => :rest(parse_interval(seconds) else fail Mistake.bad_rest)
     ["rest", ..] => fail Mistake.bad_rest
+    ["repeat", count] => :repeat(parse_count(count) else fail Mistake.bad_repeat)
+    ["repeat", ..] => fail Mistake.bad_repeat
+    ["end"] => :end
+    ["end", ..] => fail Mistake.bad_end
     else => :shot(parse_shot(words))
   }
 }
@@ -173,6 +197,8 @@ fn has_line_break(text: [u8]) -> Bool {
 fn parse_across(word: Str) -> Across? { Across.of(try word.to_int()) }
 
 fn parse_depth(word: Str) -> Depth? { Depth.of(try word.to_int()) }
+
+fn parse_count(word: Str) -> Count? { Count.of(try word.to_u64()) }
 
 fn parse_interval(word: Str) -> u32? { u32.of((try Seconds.read(word)).units) }
 

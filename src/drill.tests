@@ -1,3 +1,6 @@
+import random
+import ./samples
+
 test "a drill with comments, blank lines and Windows line endings" {
   shots =
     parse("\u{feff}# warm-up\r\n\r\n-400 1100 top:40 1.2 # backhand\r\n\t0  300\tnone 2").shots
@@ -61,6 +64,14 @@ test mistake_in {
   "rest 0.0005"                          => :bad_rest
   "rest 4294967.296"                     => :bad_rest
   "rest 1 low"                           => :bad_rest
+  "repeat"                               => :bad_repeat
+  "repeat 0"                             => :bad_repeat
+  "repeat 1001"                          => :bad_repeat
+  "repeat -1"                            => :bad_repeat
+  "repeat 2.0"                           => :bad_repeat
+  "repeat 18446744073709551617"          => :bad_repeat
+  "repeat 2 times"                       => :bad_repeat
+  "end repeat"                           => :bad_end
 }
 
 test "rests go to the next shot's turn, and the last ones go nowhere" {
@@ -98,4 +109,62 @@ test "a comment may have any character in it, except one that ends a line" {
     ends_line = char.is_space() and char.is_unsafe_to_print() and char != '\t'
     expect (mistake_in("# a{char}b") is not none) == ends_line
   }
+}
+
+// A drill's lines are separated by semicolons here, and `o` is a shot.
+fn sketch(lines: Str) -> Text {
+  lines.split(';').map(line => if line.trim() == "o" { "0 900 none 1" } else { line }).join("\n")
+}
+
+fn refusal_of(lines: Str) -> (Int, Mistake)? {
+  _ = parse(sketch(lines)) catch BadLine(bad) { return (bad.number, bad.mistake) }
+  none
+}
+
+test refusal_of {
+  "repeat 1000 # many; o; end # done"      => none
+  "repeat 1; repeat 1; repeat 1; repeat 1; o; end; end; end; end" => none
+  "repeat 1; repeat 1; repeat 1; repeat 1; o; repeat 1; o" => (6, :too_deep)
+  "o; end"                                 => (2, :stray_end)
+  "repeat 2; o; end; end; oops"            => (4, :stray_end)
+  "o; repeat 2; rest 1; # o; end; o"       => (2, :empty_repeat)
+  "repeat 2; o; repeat 2; end; end"        => (3, :empty_repeat)
+  "o; repeat 3; repeat 2; o; end; rest 20" => (2, :endless_repeat)
+  "repeat 3; repeat 2; o"                  => (1, :endless_repeat)
+  "repeat 3; o; edn"                       => (3, :not_four_words)
+}
+
+test "a drill with a repeat may come to 100,000 shots, wherever they stand" {
+  most = "repeat 100; repeat 1000; o; end; end"
+  expect parse(sketch(most)).turns.size == 100_000
+  expect parse(sketch("o; repeat 3; repeat 41; repeat 813; o; end; end; end")).turns.size == 100_000
+  for lines in ["o; {most}", "{most}; o", "{most}; repeat 1; o; end", "repeat 2; {most}; end"] {
+    expect parse(sketch(lines)) fails TooLarge.too_many_shots
+  }
+}
+
+test "only a drill with a repeat has that limit" {
+  plain = "o;".repeat(100_001)
+  expect parse(sketch(plain)).turns.size == 100_001
+  expect parse(sketch("{plain} repeat 1; o; end")) fails TooLarge.too_many_shots
+}
+
+test "rests add up in every round, until the clock couldn't count them" {
+  rests = "rest 4294967.295;".repeat(7000)
+  turns = parse(sketch("repeat 100; repeat 1000; o; {rests} end; end")).turns
+  expect turns[99_999].rest_ms == 7000 * 4_294_967_295
+  expect parse(
+    sketch("repeat 100; repeat 1000; o; {rests.repeat(4)} end; end")
+  ) fails TooLarge.too_long
+}
+
+test "shots and rests come up just as if every round were written out" (seed: u32) {
+  var rng = random.new(seed)
+  sample = samples.with_repeats(List.filled_by(1 + rng.below(8), i => "{i} 900 none 1"), edit rng)
+  drill = parse(sample.text())
+  plain = parse(sample.written_out())
+  expect drill.turns.map(turn => drill.shots[turn.shot]) == plain.shots
+  expect drill.turns.map(turn => turn.rest_ms) == plain.turns.map(turn => turn.rest_ms)
+  expect drill.turns.map(turn => turn.rounds.map(round => "{round}").join("."))
+    == sample.shot_cues().map(cue => cue.rounds)
 }

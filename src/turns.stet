@@ -1,33 +1,64 @@
 // Writes a drill's lines out as the turns that its shots take.
 part of drill
 
+const max_depth = 4
+const max_repeated_turns = 100_000
+
 // Rests have no limit of their own, but the clock has to count them all. This is 100 million years.
 const max_length_ms = 100_000_000 * 31_557_600_000
 
 pub type Length = Int where 0 <= it <= max_length_ms
 
-// One time that a shot comes up: its position among the drill's shots, and all the rests since the
-// turn before.
-pub data Turn { shot: Size, rest_ms: Length = 0 }
+// One time that a shot comes up: its position among the drill's shots, all the rests since the turn
+// before, and the round of each repeat that it's in, from the outermost.
+pub data Turn { shot: Size, rest_ms: Length = 0, rounds: List<Count> = [] }
+
+pub fn Turn.is_in_repeat(self) -> Bool { not @rounds.is_empty() }
 
 pub data Drill { shots: List<Shot>, turns: List<Turn> }
   where every turn in turns { turn.shot < shots.size }
 
 pub table TooLarge | message: Str {
+  too_many_shots   | "a drill with a repeat may come to 100,000 shots at most, counting every round"
   too_long         | "the drill would last more than 100 million years"
 }
 
 // A line of a drill that's written out in full: a shot, by its position, or a rest.
 spec type Cue = shot(Int) | rest(Int)
 
+// The lines since the last repeat that's still open, or all of them if none is, with every round
+// written out.
 spec fn written_out(lines: [Line]) -> [Cue] {
   last = lines.last() else return []
   before = lines[..lines.size - 1]
   match last {
     :shot(_) => written_out(before) + [Cue.shot(shots_in(before).size)]
     :rest(ms) => written_out(before) + [Cue.rest(ms)]
+    :repeat(_) => []
+    :end => {
+      at = open_repeat(before)
+      some(:repeat(count)) = before.get(at) else return []
+      written_out(before[..at]) + repeated(written_out(before), count)
+    }
     :blank | :bad(_) => written_out(before)
   }
+}
+
+// The position of the last repeat that has no end yet, or -1.
+spec fn open_repeat(lines: [Line]) -> Int {
+  claim -1 <= result < lines.size
+
+  last = lines.last() else return -1
+  before = lines[..lines.size - 1]
+  match last {
+    :repeat(_) => before.size
+    :end => open_repeat(before[..max(open_repeat(before), 0)])
+    else => open_repeat(before)
+  }
+}
+
+spec fn repeated(cues: [Cue], count: Int) -> [Cue] {
+  if count <= 0 { [] } else { repeated(cues, count - 1) + cues }
 }
 
 spec fn shots_in(lines: [Line]) -> [Shot] {
@@ -54,43 +85,88 @@ spec fn are_turns_of(turns: [Turn], cues: [Cue]) -> Bool {
 
 // Whether a drill has these lines' shots, and they come up as they would if it were written out.
 spec fn is_written_out(lines: [Line], drill: Drill) -> Bool {
-  drill.shots == shots_in(lines) and are_turns_of(drill.turns, written_out(lines))
+  open_repeat(lines) == -1
+    and drill.shots == shots_in(lines)
+    and are_turns_of(drill.turns, written_out(lines))
 }
 
 // Some turns, and the rests since the last of them.
 type Series { turns: List<Turn> = [], rest_ms: Length = 0 }
 
+// A repeat whose end hasn't been reached, with its position among the lines and what came before
+// it.
+type Repeat { at: Size, count: Count, before: Series }
+
+// A repeat's lines are only read once, and their turns are then copied. So the work depends on the
+// number of turns, however many rests there are.
 fn write_out(lines: [Line]) -> Drill {
   claim if succeeds {
     is_written_out(lines, result) and not lines.any(line => line is :bad(_))
   }
 
-  var shots = List<Shot>(), series = Series {}
+  var shots = List<Shot>(), series = Series {}, open = List<Repeat>()
   for at, line in lines {
     match line {
       :shot(shot) => {
-        series.add_turn(shots.size)
+        series.add_turn(shots.size, rounds: [])
         shots.push(shot)
       }
       :rest(ms) => series.add_rest(ms)
+      :repeat(count) => {
+        if open.size == max_depth { fail BadLine { number: at + 1, mistake: :too_deep } }
+        open.push(Repeat { at, count, before: replace(edit series, Series {}) })
+      }
+      :end => {
+        repeat = open.pop() else fail BadLine { number: at + 1, mistake: :stray_end }
+        series = repeat.close(series)
+      }
       :blank => {}
       :bad(mistake) => fail BadLine { number: at + 1, mistake }
     }
   }
 
+  if open.first() is some(repeat) {
+    fail BadLine { number: repeat.at + 1, mistake: :endless_repeat }
+  }
+
   drill = Drill { shots, turns: series.turns }
-  drill.check_length()
+  drill.check_size()
   drill
 }
 
-fn Series.add_turn(edit self, shot: Size) {
-  @turns.push(Turn { shot, rest_ms: @rest_ms })
+// Returns what came before the repeat, followed by all of its rounds.
+fn Repeat.close(take self, body: Series) -> Series {
+  if body.turns.is_empty() { fail BadLine { number: @at + 1, mistake: :empty_repeat } }
+  if body.turns.size > (max_repeated_turns - @before.turns.size) / @count {
+    fail TooLarge.too_many_shots
+  }
+
+  var series = take @before
+  for done in 0..@count { series.add_round(body, done + 1) }
+  series
+}
+
+fn Series.add_round(edit self, body: Series, round: Count) {
+  for turn in body.turns {
+    @add_rest(turn.rest_ms)
+    @add_turn(turn.shot, [round] + turn.rounds)
+  }
+
+  @add_rest(body.rest_ms)
+}
+
+fn Series.add_turn(edit self, shot: Size, take rounds: List<Count>) {
+  @turns.push(Turn { shot, rest_ms: @rest_ms, rounds })
   @rest_ms = 0
 }
 
 fn Series.add_rest(edit self, ms: Length) { @rest_ms = add_lengths(@rest_ms, ms) }
 
-fn Drill.check_length(self) {
+fn Drill.check_size(self) {
+  if @turns.size > max_repeated_turns and @turns.any(turn => turn.is_in_repeat()) {
+    fail TooLarge.too_many_shots
+  }
+
   var length_ms: Length = 0
   for turn in @turns {
     length_ms = add_lengths(add_lengths(length_ms, turn.rest_ms), @shots[turn.shot].interval_ms)

@@ -1,0 +1,52 @@
+// Random drills for the tests, which are written out here without the parser's help.
+import random
+
+// A line as it comes up, with its rounds as the drill's table shows them. A shot has its position.
+pub data Cue { text: Text, shot: Int?, rounds: Text = "" }
+
+pub data Sample { lines: List<Text> = [], shots: Int = 0, cues: List<Cue> = [] }
+
+// Returns a drill with these shots in order, and with rests and repeats among them.
+pub fn with_repeats(shots: [Text], edit rng: random.Rng) -> Sample {
+  var sample = Sample {}
+  sample.cues = sample.add(shots, 4, edit rng)
+  sample
+}
+
+fn Sample.add(edit self, shots: [Text], depth_left: Int, edit rng: random.Rng) -> List<Cue> {
+  var cues = @maybe_rest(edit rng)
+  if depth_left > 0 and rng.below(5) < 2 {
+    count = 1 + rng.below(3)
+    @lines.push("repeat {count}")
+    body = @add(shots, depth_left - 1, edit rng)
+    @lines.push("end")
+    for round in 1..=count {
+      for cue in body {
+        cues.push(Cue { ..cue, rounds: "{round}.{cue.rounds}".trim_suffix(".") })
+      }
+    }
+  } else if shots is [text] {
+    @lines.push(text)
+    cues.push(Cue { text, shot: @shots })
+    @shots += 1
+  } else {
+    middle = 1 + rng.below(shots.size - 1)
+    cues += @add(shots[..middle], depth_left, edit rng)
+    cues += @add(shots[middle..], depth_left, edit rng)
+  }
+
+  cues + @maybe_rest(edit rng)
+}
+
+fn Sample.maybe_rest(edit self, edit rng: random.Rng) -> List<Cue> {
+  if rng.below(6) > 0 { return [] }
+  text = "rest 0.{rng.below(400).zero_pad(3)}"
+  @lines.push(text)
+  [Cue { text, shot: none }]
+}
+
+pub fn Sample.text(self) -> Text { @lines.join("\n") }
+
+pub fn Sample.written_out(self) -> Text { @cues.map(cue => cue.text).join("\n") }
+
+pub fn Sample.shot_cues(self) -> List<Cue> { @cues.filter(cue => cue.shot is not none) }
