@@ -24,6 +24,8 @@ pub data Step { turn: Turn, shot: Shot, due_ms: Millis, action: Action }
 
 pub data Plan { rows: List<Row>, steps: List<Step> }
 
+pub fn Plan.has_repeat(self) -> Bool { @steps.any(step => step.turn.is_in_repeat()) }
+
 // Whether each shot is due after its own interval and the rests before it, and all the time of the
 // shots skipped just before it.
 pub spec fn keeps_intervals(steps: [Step]) -> Bool {

@@ -1,6 +1,6 @@
 // Writes a plan and a finished drill as tables for the coach.
 
-import ./drill { Seconds, Shot }
+import ./drill { Seconds, Shot, Turn }
 import ./fixed { Vector, degree }
 import ./flight { is_in_play, meter, millimeter }
 import ./planner { Forecast, Plan, Row }
@@ -52,6 +52,12 @@ fn section(title: Str, columns: [Column], rows: List<List<Text>>, more: Str) -> 
 // Whether this line of a text is blank, so that no further row follows.
 spec fn ends_rows_at(text: [u8], line: Int) -> Bool { text.parts('\n').get(line) == "" }
 
+// Each table has one more column after `shot` if the drill has a repeat.
+fn with_second<T: Copy>(take items: List<T>, take extra: T, has_repeat: Bool) -> List<T> {
+  if has_repeat { items.insert(1, extra) }
+  items
+}
+
 const plan_columns: List<Column> = [
   Column { title: "shot" },
   Column { title: "across", unit: "mm" },
@@ -71,20 +77,22 @@ pub fn plan_text(plan: Plan) -> Text {
   // Each shot has one row, in order.
   claim ends_rows_at(result, first_row + plan.rows.size)
   claim every i, row in plan.rows {
-    shows(result.parts('\n')[first_row + i], plan_row(i + 1, row))
+    shows(result.parts('\n')[first_row + i], plan_row(i + 1, row, plan.has_repeat()))
   }
 
   claim every i, row in plan.rows {
     if row.action is :skip(obstacle) { result.contains(warning(i + 1, row.shot, obstacle)) }
   }
 
-  rows = List.filled_by(plan.rows.size, i => plan_row(i + 1, plan.rows[i]))
+  has_repeat = plan.has_repeat()
+  rows = List.filled_by(plan.rows.size, i => plan_row(i + 1, plan.rows[i], has_repeat))
   var warnings = ""
   for i, row in plan.rows {
     if row.action is :skip(obstacle) { warnings.add(warning(i + 1, row.shot, obstacle)) }
   }
 
-  section("Plan for {plan.rows.size.with_noun("shot")}", plan_columns, rows, warnings)
+  columns = with_second(plan_columns, Column { title: "times" }, has_repeat)
+  section("Plan for {plan.rows.size.with_noun("shot")}", columns, rows, warnings)
 }
 
 fn warning(number: Int, shot: Shot, obstacle: Obstacle) -> Text {
@@ -94,14 +102,15 @@ fn warning(number: Int, shot: Shot, obstacle: Obstacle) -> Text {
   "No setting for shot {number}: {obstacle.reason(shot.arc)}.\n"
 }
 
-fn plan_row(number: Int, row: Row) -> List<Text> {
+fn plan_row(number: Int, row: Row, has_repeat: Bool) -> List<Text> {
   claim fits_on_a_line(result)
 
   // It begins with the shot as it was asked for, and only has a setting if it will be thrown.
-  claim result.size == if row.action is :skip(_) { 5 } else { 12 }
+  spec extra = Int(has_repeat)
+  claim result.size == extra + if row.action is :skip(_) { 5 } else { 12 }
   claim result[0] == signed_decimal(number)
-    and result[1] == signed_decimal(row.shot.spot.across_mm)
-    and result[2] == signed_decimal(row.shot.spot.depth_mm)
+    and result[extra + 1] == signed_decimal(row.shot.spot.across_mm)
+    and result[extra + 2] == signed_decimal(row.shot.spot.depth_mm)
 
   shot = row.shot
   asked: List<Text> = [
@@ -110,10 +119,12 @@ fn plan_row(number: Int, row: Row) -> List<Text> {
     "{shot.spot.depth_mm}",
     shot.spin.label(),
   ]
-  match row.action {
+  cells = match row.action {
     :throw(setting) => asked + setting_cells(setting, row.forecast)
     :skip(_) => asked + ["-"]
   }
+
+  with_second(cells, "{row.forecast.times}", has_repeat)
 }
 
 fn setting_cells(setting: Setting, forecast: Forecast) -> List<Text> {
@@ -142,31 +153,38 @@ const drill_columns: List<Column> = [
 pub fn drill_text(entries: [Entry]) -> Text {
   // Each entry has one row, in order.
   claim ends_rows_at(result, first_row + entries.size)
-  claim every i, entry in entries { shows(result.parts('\n')[first_row + i], drill_row(entry)) }
+  claim every i, entry in entries {
+    shows(result.parts('\n')[first_row + i], drill_row(entry, has_rounds(entries)))
+  }
 
-  rows = entries.map(entry => drill_row(entry))
+  has_repeat = has_rounds(entries)
+  rows = entries.map(entry => drill_row(entry, has_repeat))
   flights = entries.filter_map(entry => {
     if entry.outcome is :thrown(throw) { some(throw.flight) } else { none }
   })
 
-  section("Drill", drill_columns, rows, "{table_map.draw(flights)}\n{summary(entries)}")
+  columns = with_second(drill_columns, Column { title: "round", align: :left }, has_repeat)
+  section("Drill", columns, rows, "{table_map.draw(flights)}\n{summary(entries)}")
 }
 
-fn drill_row(entry: Entry) -> List<Text> {
+fn has_rounds(entries: [Entry]) -> Bool { entries.any(entry => entry.turn.is_in_repeat()) }
+
+fn drill_row(entry: Entry, has_repeat: Bool) -> List<Text> {
   claim fits_on_a_line(result)
 
   // It has the shot's number, and then its time, its landing and any wait, or says it was skipped.
-  claim result.size == 7 and result[0] == signed_decimal(entry.turn.shot + 1)
+  spec extra = Int(has_repeat)
+  claim result.size == extra + 7 and result[0] == signed_decimal(entry.turn.shot + 1)
   claim match entry.outcome {
-    :thrown(throw) => result[1] == fixed_point_text(entry.at_ms, 3)
-      and is_nearest_mm(result[3], throw.flight.across)
-      and is_nearest_mm(result[4], throw.flight.depth)
-      and if is_in_play(throw.flight) { result[6] == wait_note(throw) }
-    :skipped(_) => result[6] == "skipped, as it has no setting"
+    :thrown(throw) => result[extra + 1] == fixed_point_text(entry.at_ms, 3)
+      and is_nearest_mm(result[extra + 3], throw.flight.across)
+      and is_nearest_mm(result[extra + 4], throw.flight.depth)
+      and if is_in_play(throw.flight) { result[extra + 6] == wait_note(throw) }
+    :skipped(_) => result[extra + 6] == "skipped, as it has no setting"
   }
 
   number = entry.turn.shot + 1
-  match entry.outcome {
+  cells: List<Text> = match entry.outcome {
     :thrown(throw) => [
       "{number}",
       seconds(entry.at_ms),
@@ -178,6 +196,12 @@ fn drill_row(entry: Entry) -> List<Text> {
     ]
     :skipped(_) => ["{number}", "-", "-", "-", "-", "-", "skipped, as it has no setting"]
   }
+
+  with_second(cells, rounds_cell(entry.turn), has_repeat)
+}
+
+fn rounds_cell(turn: Turn) -> Text {
+  if turn.is_in_repeat() { turn.rounds.map(round => "{round}").join(".") } else { "-" }
 }
 
 spec fn is_nearest_mm(cell: [u8], micrometers: Int) -> Bool {

@@ -26,12 +26,12 @@ fn skipped(at_ms: Int) -> Entry {
 }
 
 test "a thrown ball's row, with the shortest wait" {
-  expect drill_row(thrown(1001, 1))
+  expect drill_row(thrown(1001, 1), has_repeat: false)
     == ["7", "1.001", "6.28", "-97", "896", "5", "waited 0.001 s for the feeder"]
 }
 
 test "a time is shown in full, however long it is" {
-  expect drill_row(thrown(1 << 62, 0))[1] == "4611686018427387.904"
+  expect drill_row(thrown(1 << 62, 0), has_repeat: false)[1] == "4611686018427387.904"
 }
 
 test summary {
@@ -43,7 +43,7 @@ test summary {
 fn planned_row(change_ms: Int) -> Text {
   forecast = Forecast { times: 1, change_ms, wait_ms: change_ms - 1000 }
   action = planner.Action.throw(Setting { arc: :high, pose: shot_pose })
-  plan_row(7, Row { shot, action, forecast }).join(" ")
+  plan_row(7, Row { shot, action, forecast }, has_repeat: false).join(" ")
 }
 
 test planned_row {
