@@ -3,6 +3,7 @@ import ./court { Spot }
 import ./drill { Spin, SpinKind }
 import ./guesses { Arc }
 import ./machine { Machine }
+import ./samples
 
 fn arcs_for(text: Str) -> List<Arc?> {
   plan(drill.parse(text)).steps.map(step => {
@@ -103,4 +104,78 @@ test "a long drill never waits longer than it would without shortcuts" (seed: u3
     .map(action => action.setting())
   expect cost_of(shots, plan(once_each(shots)).steps.map(step => step.action.setting()))
     <= cost_of(shots, without)
+}
+
+fn line_for(shot: Shot, arc: Arc?) -> Text {
+  interval = drill.Seconds.units(shot.interval_ms)
+  name = if arc is some(named) { named.name } else { "" }
+  "{shot.spot.across_mm} {shot.spot.depth_mm} {shot.spin.label()} {interval} {name}"
+}
+
+// Some of the shots name their arc.
+fn random_sample(count: Int, seed: u32) -> samples.Sample {
+  var rng = random.new(seed)
+  lines = random_shots(count, seed).map(shot => line_for(shot, Arc.all.get(rng.below(9))))
+  samples.with_repeats(lines, edit rng)
+}
+
+// Returns the shots of a drill with every round written out, and each rest added to an interval.
+fn written_out(sample: samples.Sample) -> List<Shot> {
+  plain = drill.parse(sample.written_out())
+  plain.turns.map(turn => {
+    shot = plain.shots[turn.shot]
+    Shot { ..shot, interval_ms: u32(shot.interval_ms + turn.rest_ms) }
+  })
+}
+
+// Returns every way to give each of these shots one setting, on its arc if it names one.
+fn combinations(shots: [Shot]) -> List<List<Setting?>> {
+  last = shots.last() else return [[]]
+  var choices = List<Setting?>()
+  if solver.solve(last.spot, last.spin) is :found(settings) {
+    for setting in settings {
+      if last.arc is none or last.arc == setting.arc { choices.push(setting) }
+    }
+  }
+
+  if choices.is_empty() { choices.push(none) }
+  combinations(shots[..shots.size - 1]).flat_map(before => choices.map(choice => before + [choice]))
+}
+
+test "no other setting for each line is better, counting every round" (seed: u32) {
+  set_time_limit(120s)
+  sample = random_sample(3, seed)
+  parsed = drill.parse(sample.text())
+  shots = written_out(sample)
+  lines = sample.cues.filter_map(cue => cue.shot)
+  costs = combinations(parsed.shots).map(choice => cost_of(shots, lines.map(line => choice[line])))
+  expect cost_of(shots, plan(parsed).steps.map(step => step.action.setting())) == costs.min()
+}
+
+test "a row has its shot's number of turns, its longest change and its longest wait" (seed: u32) {
+  sample = random_sample(8, seed)
+  rows = plan(drill.parse(sample.text())).rows
+  lines = sample.cues.filter_map(cue => cue.shot)
+  var changes = rows.map(_ => List<(Int, Int)>()), machine = Machine.new(), spare_ms = 0
+  for i, shot in written_out(sample) {
+    spare_ms += shot.interval_ms
+    setting = rows[lines[i]].action.setting() else continue
+    change_ms = machine.change_to(setting.pose).ms
+    changes[lines[i]].push((change_ms, max(change_ms - spare_ms, 0)))
+    machine = Machine.after_ball(setting.pose)
+    spare_ms = 0
+  }
+
+  for line, row in rows {
+    expect row.forecast == Forecast {
+      times: lines.count(other => other == line),
+      change_ms: changes[line].map(change => change.0).max() else 0,
+      wait_ms: changes[line].map(change => change.1).max() else 0,
+    }
+  }
+}
+
+test "a repeat whose shots are all skipped passes on the time of every round" {
+  steps = plan(drill.parse("repeat 3\n0 0 none 1\nrest 0.5\nend\n0 900 none 1")).steps
+  expect steps.last()?.due_ms == 5500
 }
