@@ -4,7 +4,6 @@
 // time that a change of spin takes depends on the arcs on both sides of it. It depends on shortcuts
 // in the same way, since they give the same ball from another roll of the head.
 
-import parallel
 import ./cheapest { Change, Tally }
 import ./drill { Drill, Shot, Turn }
 import ./machine { Millis }
@@ -122,8 +121,7 @@ pub fn plan(drill: Drill) -> Plan {
     result.steps.map(step => step.due_ms),
   )
 
-  // Most of the time goes here, and a repeat may hold 100,000 different lines.
-  solutions = parallel.map(drill.shots, shot => solver.solve(shot.spot, shot.spin, shot.arc))
+  solutions = drill.shots.map(shot => solver.solve(shot.spot, shot.spin, shot.arc))
   due_ms = due_times(drill, solutions)
   actions = choose(solutions, drill.turns, due_ms)
   steps = List.filled_by(drill.turns.size, i => {
