@@ -9,7 +9,7 @@
 
 must not panic
 
-part turns
+part turns, written_out
 
 import ./court { Across, Depth, Spot }
 import ./guesses { Arc }

@@ -77,17 +77,15 @@ spec fn last_rests_ms(cues: [Cue]) -> Int {
   if cues.last() is some(:rest(ms)) { last_rests_ms(cues[..cues.size - 1]) + ms } else { 0 }
 }
 
-spec fn are_turns_of(turns: [Turn], cues: [Cue]) -> Bool {
-  turns.size == turns_in(cues).size and every i, turn in turns {
-    turn.shot == turns_in(cues)[i].0 and turn.rest_ms == turns_in(cues)[i].1
-  }
+spec fn outline_turns(turns: [Turn]) -> [(Int, Int)] {
+  turns.map(turn => (Int(turn.shot), Int(turn.rest_ms)))
 }
 
 // Whether a drill has these lines' shots, and they come up as they would if it were written out.
 spec fn is_written_out(lines: [Line], drill: Drill) -> Bool {
   open_repeat(lines) == -1
     and drill.shots == shots_in(lines)
-    and are_turns_of(drill.turns, written_out(lines))
+    and outline_turns(drill.turns) == turns_in(written_out(lines))
 }
 
 // Some turns, and the rests since the last of them.
@@ -104,8 +102,19 @@ fn write_out(lines: [Line]) -> Drill {
     is_written_out(lines, result) and not lines.any(line => line is :bad(_))
   }
 
+  claim if succeeds and result.turns.any(turn => turn.is_in_repeat()) {
+    result.turns.size <= 100_000
+  }
+
   var shots = List<Shot>(), series = Series {}, open = List<Repeat>()
   for at, line in lines {
+    invariant shots == shots_in(lines[..at])
+    invariant series.outline() == outline_of(written_out(lines[..at]))
+    invariant are_open(open, lines[..at])
+    invariant are_below(series.turns, shots.size)
+    invariant every repeat in open { are_below(repeat.before.turns, shots.size) }
+
+    prove lines[..at + 1][..at] == lines[..at]
     match line {
       :shot(shot) => {
         series.add_turn(shots.size, rounds: [])
@@ -118,6 +127,12 @@ fn write_out(lines: [Line]) -> Drill {
       }
       :end => {
         repeat = open.pop() else fail BadLine { number: at + 1, mistake: :stray_end }
+        prove lines[..at][..repeat.at] == lines[..repeat.at]
+        proof rounds_are_written_out(
+          written_out(lines[..repeat.at]),
+          written_out(lines[..at]),
+          repeat.count,
+        )
         series = repeat.close(series)
       }
       :blank => {}
@@ -136,18 +151,43 @@ fn write_out(lines: [Line]) -> Drill {
 
 // Returns what came before the repeat, followed by all of its rounds.
 fn Repeat.close(take self, body: Series) -> Series {
+  claim if succeeds {
+    result.outline() == (old @before).outline().with_rounds(body.outline(), old @count)
+  }
+
+  claim every size: Int {
+    if succeeds and are_below((old @before).turns, size) and are_below(body.turns, size) {
+      are_below(result.turns, size)
+    }
+  }
+
   if body.turns.is_empty() { fail BadLine { number: @at + 1, mistake: :empty_repeat } }
   if body.turns.size > (max_repeated_turns - @before.turns.size) / @count {
     fail TooLarge.too_many_shots
   }
 
   var series = take @before
-  for done in 0..@count { series.add_round(body, done + 1) }
+  for done in 0..@count {
+    invariant series.outline() == (old @before).outline().with_rounds(body.outline(), done)
+
+    series.add_round(body, done + 1)
+  }
+
   series
 }
 
 fn Series.add_round(edit self, body: Series, round: Count) {
-  for turn in body.turns {
+  claim if succeeds {
+    @outline() == (old self).outline().with_round(body.outline())
+  }
+
+  claim every size: Int {
+    if are_below(old @turns, size) and are_below(body.turns, size) { are_below(@turns, size) }
+  }
+
+  for done, turn in body.turns {
+    invariant @outline() == (old self).outline().with_turns(outline_turns(body.turns)[..done])
+
     @add_rest(turn.rest_ms)
     @add_turn(turn.shot, [round] + turn.rounds)
   }
@@ -156,6 +196,8 @@ fn Series.add_round(edit self, body: Series, round: Count) {
 }
 
 fn Series.add_turn(edit self, shot: Size, take rounds: List<Count>) {
+  claim @outline() == (old self).outline().with_turn(shot)
+
   @turns.push(Turn { shot, rest_ms: @rest_ms, rounds })
   @rest_ms = 0
 }
