@@ -5,6 +5,8 @@
 // judged until then. So a stretch of shots keeps its least cost for each pair of settings at its
 // two ends, and two stretches are joined once no change to come involves the shot between them.
 
+part least_wait
+
 import ./machine { Millis }
 import ./pose { Pose }
 import ./solver { Setting }
@@ -17,6 +19,30 @@ pub data Change { from: Int, to: Size, due_ms: Millis }
 
 // How many times each change happens, in the order that they first do.
 pub data Tally { change: Change, times: Size }
+
+// Whether each shot that has settings is given the position of one of them.
+pub spec fn are_picks(picks: [Size], settings: [List<Setting>]) -> Bool {
+  picks.size == settings.size
+    and every shot, offered in settings { offered.size == 0 or picks[shot] < offered.size }
+}
+
+pub spec fn picked_pose(settings: [List<Setting>], shot: Int, pick: Int) -> Pose? {
+  (try (try settings.get(shot)).get(pick)).pose
+}
+
+// How long a change is forecast to make its ball wait, with these settings of its two shots.
+pub spec fn Change.wait_at(self, settings: [List<Setting>], from_pick: Int, to_pick: Int) -> Int {
+  pose = picked_pose(settings, @to, to_pick) else return 0
+  max(machine.forecast(picked_pose(settings, @from, from_pick), pose).ms - @due_ms, 0)
+}
+
+pub spec fn Change.wait_ms(self, settings: [List<Setting>], picks: [Size]) -> Int {
+  @wait_at(settings, pick_in(picks, @from), pick_in(picks, @to))
+}
+
+pub spec fn total_wait_ms(tallies: [Tally], settings: [List<Setting>], picks: [Size]) -> Int {
+  tallies.sum(tally => tally.times * tally.change.wait_ms(settings, picks))
+}
 
 // Less waiting wins, then lower arcs, and then rolls that are nearer the usual ones.
 data Cost { wait_ms: Int = 0, height: Int = 0, roll_offset: Int = 0 }
@@ -39,23 +65,72 @@ type Decision { before: Int, shot: Size, after: Size, picks: List<List<u8>> }
 
 // Returns the position of each shot's pick among its settings, or 0 for a shot that has none.
 pub fn choose(settings: [List<Setting>], tallies: [Tally]) -> List<Size> {
+  proved require every tally in tallies {
+    settings.get(tally.change.to) is some(offered) and offered.size > 0
+  }
+
+  claim terminates
+  claim are_picks(result, settings)
+  claim every other: List<Size> {
+    if are_picks(other, settings) {
+      total_wait_ms(tallies, settings, result) <= total_wait_ms(tallies, settings, other)
+    }
+  }
+
   var last_needed = List.filled(settings.size, 0)
-  for at, tally in tallies { last_needed[tally.change.to] = at }
+  for at, tally in tallies {
+    invariant every needed in last_needed { needed <= max(at - 1, 0) }
+
+    last_needed[tally.change.to] = at
+  }
 
   // Each stretch begins where the one before it ends.
   var stretches = List<Stretch>(), decisions = List<Decision>()
   for at, tally in tallies {
+    invariant are_sound(stretches, decisions, settings, tallies[..at])
+    invariant at < tallies.size or stretches.size <= 1
+
     latest = stretches.last()?.last else start
-    var stretch = if tally.change.to > latest {
-      Stretch.new(latest, tally.change.to, settings)
-    } else {
-      stretches.pop() else panic("a change only leads back to a shot that has been reached")
+    if tally.change.to > latest {
+      empty = Stretch.new(latest, tally.change.to, settings)
+      proof starting_is_sound(stretches, empty, decisions, settings, tallies[..at])
+      stretches.push(empty)
     }
 
-    stretch.add(tally, settings)
+    spec whole_chain = stretches
+    latest_stretch =
+      stretches.pop() else panic("a change only leads back to a shot that was reached")
+    prove whole_chain == stretches + [latest_stretch]
+    var stretch = latest_stretch.plus(tally, settings)
+    proof adding_is_sound(
+      stretches,
+      latest_stretch,
+      stretch,
+      decisions,
+      settings,
+      tallies[..at],
+      tally,
+    )
+    prove tallies[..at + 1] == tallies[..at] + [tally]
+
     while stretch.first != start and last_needed[stretch.first] <= at {
+      decreases stretches.size
+      invariant are_sound(stretches + [stretch], decisions, settings, tallies[..at + 1])
+
+      spec chain = stretches
       before = stretches.pop() else panic("the first stretch begins at the start")
+      prove chain == stretches + [before]
       (joined, decision) = join(before, stretch)
+      proof joining_is_sound(
+        stretches,
+        before,
+        stretch,
+        joined,
+        decisions,
+        decision,
+        settings,
+        tallies[..at + 1],
+      )
       stretch = joined
       decisions.push(decision)
     }
@@ -63,10 +138,30 @@ pub fn choose(settings: [List<Setting>], tallies: [Tally]) -> List<Size> {
     stretches.push(stretch)
   }
 
+  prove tallies[..tallies.size] == tallies
+  whole = stretches.last() else return List.filled(settings.size, 0)
+  follow(whole, decisions, settings)
+}
+
+// Picks the best setting for the last shot, and then follows the decisions back from there.
+fn follow(whole: Stretch, decisions: [Decision], settings: [List<Setting>]) -> List<Size> {
+  proved require whole.fits(settings) and whole.first == start and are_in_order(decisions)
+  proved require every decision in decisions {
+    decision.fits(settings) and decision.shot != whole.last
+  }
+
+  claim are_picks(result, settings) and are_followed(decisions, result)
+  claim every other: List<Size> {
+    if are_picks(other, settings) { whole.wait_ms(result) <= whole.wait_ms(other) }
+  }
+
   var picks = List<Size>.filled(settings.size, 0)
-  whole = stretches.pop() else return picks
-  picks[whole.last] = whole.costs[0].find_min_by(cost => cost.rank()) else panic("no setting")
-  for decision in decisions.reversed() {
+  best = whole.costs[0].find_min_by(cost => cost.rank()) else panic("a thrown shot has a setting")
+  picks[whole.last] = best
+  for at, decision in reverse decisions {
+    invariant are_picks(picks, settings) and picks[whole.last] == best
+    invariant every later in at..decisions.size { decisions[later].is_followed(picks) }
+
     before = pick_of(decision.before, picks)
     picks[decision.shot] = decision.picks[before][picks[decision.after]]
   }
@@ -79,6 +174,14 @@ fn pick_of(shot: Int, picks: [Size]) -> Size {
 }
 
 fn Stretch.new(first: Int, last: Size, settings: [List<Setting>]) -> Stretch {
+  proved require start <= first < last < settings.size
+    and choices(settings, first) > 0
+    and settings[last].size > 0
+  claim result.first == first and result.last == last and result.fits(settings)
+  claim every row in result.costs {
+    every cost in row { cost.wait_ms == 0 }
+  }
+
   row = List.filled(settings[last].size, Cost {})
   Stretch {
     first,
@@ -88,22 +191,33 @@ fn Stretch.new(first: Int, last: Size, settings: [List<Setting>]) -> Stretch {
 }
 
 // Since repeats nest, a change is always between the two ends, or from the last to itself.
-fn Stretch.add(edit self, tally: Tally, settings: [List<Setting>]) {
+fn Stretch.plus(self, tally: Tally, settings: [List<Setting>]) -> Stretch {
   require tally.change.from == @first or tally.change.from == @last
   require tally.change.to == @first or tally.change.to == @last
+  proved require @fits(settings)
+  claim is_added(result, self, tally, settings)
 
-  change = tally.change
-  for first_pick, edit row in @costs {
-    for last_pick, edit cost in row {
-      from = if change.from == @last { last_pick } else { first_pick }
-      to = if change.to == @last { last_pick } else { first_pick }
-      last_ball: Pose? = if change.from == start { none } else { settings[change.from][from].pose }
-      cost = cost.plus(tally.cost(last_ball, settings[change.to][to]))
-    }
-  }
+  costs = List.filled_by(@costs.size, first_pick => {
+    List.filled_by(@costs[first_pick].size, last_pick => {
+      from_pick = if tally.change.from == @last { last_pick } else { first_pick }
+      to_pick = if tally.change.to == @last { last_pick } else { first_pick }
+      @costs[first_pick][last_pick].plus(tally.cost(settings, from_pick, to_pick))
+    })
+  })
+
+  Stretch { first: @first, last: @last, costs }
 }
 
-fn Tally.cost(self, last_ball: Pose?, setting: Setting) -> Cost {
+fn Tally.cost(self, settings: [List<Setting>], from_pick: Size, to_pick: Size) -> Cost {
+  claim result.wait_ms == @times * @change.wait_at(settings, from_pick, to_pick)
+
+  last_ball: Pose? = if @change.from == start {
+    none
+  } else {
+    settings[@change.from][from_pick].pose
+  }
+
+  setting = settings[@change.to][to_pick]
   Cost {
     wait_ms: @times * machine.forecast(last_ball, setting.pose).wait_ms(@change.due_ms),
     height: @times * setting.arc.clearance_mm,
@@ -113,6 +227,8 @@ fn Tally.cost(self, last_ball: Pose?, setting: Setting) -> Cost {
 
 // Finds the best setting for the shot where two stretches meet, for each pair at their far ends.
 fn join(a: Stretch, b: Stretch) -> (Stretch, Decision) {
+  claim is_joined(result.0, result.1, a, b)
+
   best =
     a.costs.map(row => List.filled_by(b.costs[0].size, last_pick => best_way(row, b, last_pick)))
   costs = best.map(row => row.map(((cost, _)) => cost))
@@ -125,8 +241,12 @@ fn join(a: Stretch, b: Stretch) -> (Stretch, Decision) {
 
 // Of the ways that cost the same, this returns the first.
 fn best_way(so_far: [Cost], onward: Stretch, last_pick: Size) -> (Cost, u8) {
+  claim is_best_way(result.0.wait_ms, result.1, so_far, onward, last_pick)
+
   var best = (so_far[0].plus(onward.costs[0][last_pick]), u8(0))
   for pick in 1..so_far.size {
+    invariant is_best_way(best.0.wait_ms, best.1, so_far[..pick], onward, last_pick)
+
     cost = so_far[pick].plus(onward.costs[pick][last_pick])
     if cost.rank() < best.0.rank() { best = (cost, u8(pick)) }
   }

@@ -4,6 +4,8 @@
 // time that a change of spin takes depends on the arcs on both sides of it. It depends on shortcuts
 // in the same way, since they give the same ball from another roll of the head.
 
+part tallied
+
 import ./cheapest { Change, Tally }
 import ./drill { Drill, Shot, Turn }
 import ./machine { Millis }
@@ -172,19 +174,60 @@ fn choose(solutions: [Solution], turns: [Turn], due_ms: [Millis]) -> List<Action
 
   offers: List<List<Setting>> =
     solutions.map(solution => if solution is :found(settings) { settings } else { [] })
-  picks = cheapest.choose(offers, tally_changes(solutions, turns, due_ms))
-  List.filled_by(solutions.size, i => match solutions[i] {
+  tallies = tally_changes(offers, turns, due_ms)
+  picks = cheapest.choose(offers, tallies)
+  actions = List.filled_by(solutions.size, i => match solutions[i] {
     :found(settings) => Action.throw(settings[picks[i]])
     :not_found(obstacle) => :skip(obstacle)
   })
+
+  prove are_picked(actions, picks, offers)
+  prove every other: List<Action> {
+    if is_possible(other, solutions) {
+      total_wait_ms(turns, due_ms, actions) <= total_wait_ms(turns, due_ms, other)
+    }
+  } by {
+    other_picks = picks_for(other, offers)
+    prove are_picked(other, other_picks, offers)
+    prove cheapest.total_wait_ms(tallies, offers, other_picks)
+      == total_wait_ms(turns, due_ms, other)
+  }
+
+  actions
 }
 
 // However many rounds there are, a drill has only a few different changes for each line.
-fn tally_changes(solutions: [Solution], turns: [Turn], due_ms: [Millis]) -> List<Tally> {
+fn tally_changes(offers: [List<Setting>], turns: [Turn], due_ms: [Millis]) -> List<Tally> {
+  claim every tally in result {
+    offers.get(tally.change.to) is some(offered) and offered.size > 0
+  }
+
+  claim every actions: List<Action> {
+    every picks: List<Size> {
+      if are_picked(actions, picks, offers) {
+        cheapest.total_wait_ms(result, offers, picks) == total_wait_ms(turns, due_ms, actions)
+      }
+    }
+  }
+
   var counts = Map<Change, Int>(), from = cheapest.start
   for i, turn in turns {
-    if solutions[turn.shot] is :not_found(_) { continue }
-    counts.increment(Change { from, to: turn.shot, due_ms: due_ms[i] })
+    invariant every change, times in counts {
+      0 <= times <= i and offers.get(change.to) is some(offered) and offered.size > 0
+    }
+
+    invariant are_counted(counts, from, offers, turns[..i], due_ms)
+
+    prove turns[..i + 1][..i] == turns[..i]
+    if offers[turn.shot].is_empty() { continue }
+    change = Change { from, to: turn.shot, due_ms: due_ms[i] }
+    spec before = counts
+    counts.increment(change)
+    prove every picks: List<Size> {
+      counted_wait_ms(counts, offers, picks)
+        == counted_wait_ms(before, offers, picks) + change.wait_ms(offers, picks)
+    }
+
     from = turn.shot
   }
 
