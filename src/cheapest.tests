@@ -1,5 +1,5 @@
 import random
-import ./guesses { Arc }
+import ./drill { Arc }
 
 // These settings land nowhere in particular, but their changes take all sorts of times.
 fn random_settings(edit rng: random.Rng) -> List<Setting> {

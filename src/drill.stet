@@ -12,7 +12,6 @@ must not panic
 part turns, written_out
 
 import ./court { Across, Depth, Spot }
-import ./guesses { Arc }
 
 // The wheels give a ball topspin or backspin, and rolling the head turns some or all of that into
 // sidespin. A ball with left spin curves to the player's left.
@@ -30,6 +29,13 @@ pub table SpinKind | word: Str    | is_backward: Bool | roll_degrees: Int {
 pub data Spin { kind: SpinKind, turns_per_second: u16 }
 
 pub const no_spin = Spin { kind: :top, turns_per_second: 0 }
+
+// How high a ball passes over the net. A higher ball is slower.
+pub table Arc | clearance_mm: Int {
+  low         | 70
+  medium      | 160
+  high        | 250
+}
 
 // The interval is the time from the ball before this one, or from the start of the drill. The plan
 // chooses the arc, unless the coach named one.

@@ -1,17 +1,11 @@
 // A small table of first guesses, so that a search starts near its answer. The search itself fills
 // the table as the program is built, so it can't fall out of step with the flight model.
 
+import ./drill { Arc }
 import ./fixed { cos, degree, scale }
 import ./flight { millimeter }
 import ./pose { rpm, twist_per_turn }
 import ./search { Aim, Goal }
-
-// How high a ball passes over the net. A higher ball is slower.
-pub table Arc | clearance_mm: Int {
-  low         | 70
-  medium      | 160
-  high        | 250
-}
 
 // For each arc, the table has a grid of shots down the center line, by depth and by topspin.
 data Axis { first: Int, step: Int, size: Int }

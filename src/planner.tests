@@ -1,7 +1,6 @@
 import random
 import ./court { Spot }
-import ./drill { Spin, SpinKind }
-import ./guesses { Arc }
+import ./drill { Arc, Spin, SpinKind }
 import ./machine { Machine }
 import ./samples
 

@@ -1,10 +1,10 @@
 // Finds the settings that land a shot on its spot, or says why there's none.
 
 import ./court { Spot }
-import ./drill { Spin }
+import ./drill { Arc, Spin }
 import ./fixed { cos, degree, sin }
 import ./flight { Flight, fly, is_in_play, millimeter }
-import ./guesses { Arc }
+import ./guesses
 import ./pose { Pose, angle_tolerance, max_tilt, rpm, wheel_tolerance }
 import ./search { Goal, Twist }
 
