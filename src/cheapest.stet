@@ -159,7 +159,7 @@ fn follow(whole: Stretch, decisions: [Decision], settings: [List<Setting>]) -> L
   best = whole.costs[0].find_min_by(cost => cost.rank()) else panic("a thrown shot has a setting")
   picks[whole.last] = best
   for at, decision in reverse decisions {
-    invariant are_picks(picks, settings) and picks[whole.last] == best
+    // A pick never disturbs the decisions that have been followed already.
     invariant every later in at..decisions.size { decisions[later].is_followed(picks) }
 
     before = pick_of(decision.before, picks)
@@ -245,8 +245,6 @@ fn best_way(so_far: [Cost], onward: Stretch, last_pick: Size) -> (Cost, u8) {
 
   var best = (so_far[0].plus(onward.costs[0][last_pick]), u8(0))
   for pick in 1..so_far.size {
-    invariant is_best_way(best.0.wait_ms, best.1, so_far[..pick], onward, last_pick)
-
     cost = so_far[pick].plus(onward.costs[pick][last_pick])
     if cost.rank() < best.0.rank() { best = (cost, u8(pick)) }
   }

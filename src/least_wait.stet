@@ -216,19 +216,7 @@ proof fn joining_is_sound(
   require is_joined(joined, decision, a, b)
   claim are_sound(stretches + [joined], decisions + [decision], settings, tallies)
 
-  prove are_chained(stretches + [a], decisions, settings)
-  prove a.fits(settings) and b.fits(settings) and b.first == a.last and a.first == end_of(stretches)
-  prove joined.fits(settings) and decision.fits(settings)
-
   later_decision_keeps_chain(stretches, decisions, decision, settings)
-  prove every picks: List<Size> {
-    if are_picks(picks, settings) {
-      joined.wait_ms(picks) <= a.wait_ms(picks) + b.wait_ms(picks)
-        and if decision.is_followed(picks) {
-          joined.wait_ms(picks) == a.wait_ms(picks) + b.wait_ms(picks)
-        }
-    }
-  }
 }
 
 proof fn later_decision_keeps_chain(

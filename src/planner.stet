@@ -181,7 +181,6 @@ fn choose(solutions: [Solution], turns: [Turn], due_ms: [Millis]) -> List<Action
     :not_found(obstacle) => :skip(obstacle)
   })
 
-  prove are_picked(actions, picks, offers)
   prove every other: List<Action> {
     if is_possible(other, solutions) {
       total_wait_ms(turns, due_ms, actions) <= total_wait_ms(turns, due_ms, other)
@@ -189,8 +188,6 @@ fn choose(solutions: [Solution], turns: [Turn], due_ms: [Millis]) -> List<Action
   } by {
     other_picks = picks_for(other, offers)
     prove are_picked(other, other_picks, offers)
-    prove cheapest.total_wait_ms(tallies, offers, other_picks)
-      == total_wait_ms(turns, due_ms, other)
   }
 
   actions

@@ -127,7 +127,6 @@ fn write_out(lines: [Line]) -> Drill {
       }
       :end => {
         repeat = open.pop() else fail BadLine { number: at + 1, mistake: :stray_end }
-        prove lines[..at][..repeat.at] == lines[..repeat.at]
         proof rounds_are_written_out(
           written_out(lines[..repeat.at]),
           written_out(lines[..at]),

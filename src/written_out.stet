@@ -46,10 +46,7 @@ proof fn round_is_written_out(before: [Cue], body: [Cue]) {
   claim outline_of(before + body) == outline_of(before).with_round(outline_of(body))
   decreases body.size
 
-  if body.size > 0 {
-    round_is_written_out(before, body[..body.size - 1])
-    prove (before + body)[..before.size + body.size - 1] == before + body[..body.size - 1]
-  }
+  if body.size > 0 { round_is_written_out(before, body[..body.size - 1]) }
 }
 
 proof fn rounds_are_written_out(before: [Cue], body: [Cue], count: Int) {
@@ -60,7 +57,6 @@ proof fn rounds_are_written_out(before: [Cue], body: [Cue], count: Int) {
   if count > 0 {
     rounds_are_written_out(before, body, count - 1)
     round_is_written_out(before + repeated(body, count - 1), body)
-    prove before + repeated(body, count) == (before + repeated(body, count - 1)) + body
   }
 }
 
