@@ -178,3 +178,9 @@ test "a repeat whose shots are all skipped passes on the time of every round" {
   steps = plan(drill.parse("repeat 3\n0 0 none 1\nrest 0.5\nend\n0 900 none 1")).steps
   expect steps.last()?.due_ms == 5500
 }
+
+test "lines that read alike are planned separately, but one line's rounds aren't" {
+  round = "-500 1150 top:30 0.85\n-500 1150 top:30 0.85\n550 1150 top:30 0.85\n"
+  expect arcs_for(round.repeat(2)) == [:high, :low, :low, :low, :low, :low]
+  expect arcs_for("repeat 2\n{round}end") == [:high, :low, :low, :high, :low, :low]
+}
