@@ -2,7 +2,7 @@
 
 Plans a table tennis drill, and runs it on a simulated ball machine with two wheels, a swiveling head and a feeder.
 
-You list landing spots, spins and intervals. The tool finds wheel speeds and head angles by simulating each flight in fixed point, starting from a 588-byte table of guesses. Each shot can go over the net on a low, medium or high arc. Some also have shortcuts, which throw the same ball from another roll of the head: `left` and `right` with the wheels' speeds swapped, and `none` at ±45° or ±90°. The tool picks the arcs and shortcuts that leave the least waiting for changes of spin. It prints that plan, with any shot that has no setting, and then runs the machine and shows every landing and wait.
+You list landing spots, spins and intervals. The tool finds wheel speeds and head angles by simulating each flight in fixed point, starting from a 588-byte table of guesses. Each shot can go over the net on a low, medium or high arc, or just on the one that you name. Some also have shortcuts, which throw the same ball from another roll of the head: `left` and `right` with the wheels' speeds swapped, and `none` at ±45° or ±90°. The tool picks the arcs and shortcuts that leave the least waiting for changes of spin. It prints that plan, with any shot that has no setting, and then runs the machine and shows every landing and wait.
 
 ## Running it
 
@@ -13,9 +13,9 @@ You list landing spots, spins and intervals. The tool finds wheel speeds and hea
 
 A drill has one shot on each line, and `#` starts a comment:
 
-    # across  depth  spin          interval
+    # across  depth  spin          interval  arc
       -450    1100   top:40        1.5
-       0       350   back-left:35  0.9
+       0       350   back-left:35  0.9       medium
 
 | Column | Meaning |
 |-|-|
@@ -23,10 +23,28 @@ A drill has one shot on each line, and `#` starts a comment:
 | depth | Millimeters past the net, from 0 to 1370 |
 | spin | `none`, or a kind and its turns per second. The kinds are `top`, `back`, `left`, `right`, `top-left`, `top-right`, `back-left` and `back-right`. A `left` ball curves to the player's left |
 | interval | Seconds since the last ball left the machine, or since the start. A skipped shot's interval is added to the next ball's |
+| arc | Optional: `low`, `medium` or `high`. Only that arc and its shortcuts are used, and the shot is skipped if it has no setting there |
 
-In the plan, `top`, `bottom` and `roll` are what's really used, shortcut or not. `change` is how long the machine needs to get ready for a shot, and `wait` is how much longer that is than the shot's interval, with those of any shots skipped just before it. On the map, `o` is one ball, a digit is that many, and `*` is ten or more.
+Other lines give rounds and rests:
 
-The exit code is 0 if every shot has a setting, 1 if any has none, 2 if the drill can't be read or has a mistake, and 3 if the output couldn't be written. Time is simulated: a drill of 1,000 shots takes about a quarter of a second, or up to 0.6 s if they have no spin.
+    rest 3
+    repeat 3
+      repeat 20
+        -500 1150 top:30 0.85
+         550 1150 top:30 0.85 medium
+      end
+      rest 30
+    end
+
+- `repeat N` runs the lines up to its `end` from 1 to 1000 times. Repeats nest up to four deep, each has to hold a shot, and indents mean nothing. A drill with a repeat may come to 100,000 shots, counting every round and skipped shots too.
+- `rest SECONDS` adds its time to the next ball's, even across rounds. Rests after the last ball add nothing.
+- A shot's line has one setting for all its rounds. Two lines that read alike are planned separately.
+
+The plan has a row for each shot's line, and the drill's table has one each time that it comes up, under the same number. If the drill has a repeat, the plan's `times` is how often that is, and the drill's `round` gives the rounds from the outermost in, as in `2.13`.
+
+In the plan, `top`, `bottom` and `roll` are what's really used, shortcut or not. `change` is how long the machine needs to get ready for a shot, and `wait` is how much longer that is than the shot's interval, with any rests and skipped shots' intervals just before it. Each is the longest over the shot's rounds. On the map, `o` is one ball, a digit is that many, and `*` is ten or more.
+
+The exit code is 0 if every shot has a setting, 1 if any has none, 2 if the drill can't be read or has a mistake, and 3 if the output couldn't be written. Time is simulated: a drill of 1,000 shots takes about a quarter of a second, or up to 0.6 s if they have no spin. Each line is solved only once, so 100,000 shots take about a second if they're rounds of a few lines, and up to 40 s if every one has a line of its own.
 
 ## The machine
 
@@ -43,12 +61,13 @@ A part has settled once it has been within tolerance for 20 ms. A ball takes 20 
 These are about the simulated machine and ball. `stet prove --list-claims` lists the claims.
 
 - **Settling.** A ball only leaves if both wheels and all three angles were within tolerance of its setting after each of the last 20 milliseconds, and 0.4 s has passed since any earlier ball. No motor is driven faster than the table above says, and the wheels slow as each ball passes.
-- **Order, and no dropped shots.** If a drill is accepted, each line that isn't blank or a comment becomes one shot, with that line's spot, spin and interval, and no other kind of line break hides a shot in a comment. Each shot then has one row in the plan and one in the drill's table, numbered and in the same order. A shot is skipped only if the search found no setting for it, and its row says so. Every other shot is thrown.
+- **Order, and no dropped shots.** If a drill is accepted, each shot's line becomes one shot, with that line's spot, spin, interval and arc, and no other kind of line break hides a shot in a comment. The shots come up just as if every round were written out: as many, in that order, and with the same rests between them. Each shot has one numbered row in the plan, and a row under that number in the drill's table each time that it comes up. A shot is skipped only if the search found no setting for it, and its row says so. Every other shot is thrown.
+- **The same ball.** A shot has the same setting in every round, and is never thrown on another arc than the one that it names. That a setting really clears the net by its arc's height is only tested.
 - **Warning first.** The drill doesn't start until the plan has been written, and the plan has a line that names each shot with no setting. `--plan` never starts it.
-- **Times and waits.** A ball's time is the last ball's, plus its interval and those of the shots skipped since, plus its wait, which is never negative. That's just how long the motors ran, from the pose that the last ball left with to this one's. A ball waits only while the machine isn't ready or the ball would miss. Its row shows its time, and any wait with the part that it was for.
+- **Times and waits.** A ball's time is the last ball's, plus its interval, the rests since and the intervals of the shots skipped since, plus its wait, which is never negative. That's just how long the motors ran, from the pose that the last ball left with to this one's. A ball waits only while the machine isn't ready or the ball would miss. Its row shows its time, and any wait with the part that it was for.
 - **Landings.** From the pose that it really leaves with, every ball, shortcut or not, clears the net and lands on the table, within 10 mm across and 25 mm in depth of its spot. Its row shows that landing to the nearest millimeter. This rests on the two checks below.
 - **Settings.** Every setting is within the machine's range, and has the wheel difference and the roll for its spin or for one of its shortcuts. Either way, it gives the ball the same topspin and sidespin. A shortcut never replaces the setting that it came from, or saves a shot that has none.
-- **Least waiting.** No other choice among the settings that were found is forecast to wait less in all than the plan. So no drill is planned to wait longer than it would without shortcuts. The forecast itself is only tested.
+- **Least waiting.** No other choice of one setting for each line, among those that were found, is forecast to wait less in all than the plan, counting every ball of every round. So no drill is planned to wait longer than it would without shortcuts. The forecast itself is only tested.
 - **Output.** When nothing fails, the output is the plan and the record for the drill that was read, and the exit code is 1 just if a shot has no setting. If reading or writing fails, it's 2 or 3, and it's always 3 for output that's lost, even the help.
 - **No hangs.** Planning and running a drill always come to an end, so no shot waits forever.
 - **The parser.** No input can crash it.
@@ -59,7 +78,7 @@ The proofs stop at the flight: they take what `fly` says about a pose as the tru
 
 - A setting or a shortcut is only used if its flight clears the net and lands on the table, within 1 mm of the spot each way. It also has to stay 1 mm inside the sides and the far end after adding up how far each of the five tolerances would move it. A shot with no such setting is reported and skipped.
 - That margin is an estimate, so each ball's flight is worked out from the machine's real pose before it's let go. One that would miss is held while the motors close in on its setting. No drill that needs this has been found.
-- The program stops, and doesn't give a wrong answer, if arithmetic overflows, an index or a number is out of range, or a flight lasts a minute.
+- The program stops, and doesn't give a wrong answer, if arithmetic overflows, an index or a number is out of range, a flight lasts a minute, or the planner meets changes that don't nest as repeats do.
 
 It's proved that no setting escapes the first check, and no ball the second.
 
@@ -72,6 +91,6 @@ It's proved that no setting escapes the first check, and no ball the second.
 - That the margin is enough, so that a ball at the extremes of the tolerances needn't be held.
 - That each setting offers every shortcut that passes the checks, and that a shortcut flies exactly as its setting does.
 - That the plan forecasts each wait to within a millisecond, and that among plans that wait equally it has the lowest arcs, and then the rolls nearest the usual ones.
-- That the right file is read, that a drill with no mistakes is accepted, and which mistake is reported for a bad one.
-- The rest of the output: the plan's spins, settings, changes and waits, the drill's `speed` and `off by`, the map, the summary, the help, how columns line up, and that a shot with a setting gets no warning.
+- That the right file is read, that a drill with no mistakes is accepted, that one that's too large, is nested too deep or has an empty repeat is refused, and which mistake is reported for a bad one.
+- The rest of the output: the plan's `times`, spins, settings, changes and waits, the drill's `round`, `speed` and `off by`, when the extra columns appear, the map, the summary, the help, how columns line up, and that a shot with a setting gets no warning.
 - That none of the stops above ever happens.
