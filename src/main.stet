@@ -74,7 +74,7 @@ spec fn has_printed(plan: Plan, is_plan_only: Bool) -> Bool {
 
 fn run(options: Options) -> u8 {
   // There's one plan, which is for the drill that was read, and it's run once at most.
-  claim before planner.plan(planned) {
+  claim before planner.plan(planned, _) {
     any read_drill(_) returned parsed { parsed == planned }
   }
 
@@ -82,11 +82,11 @@ fn run(options: Options) -> u8 {
   claim session.run.calls.size <= if options.plan { 0 } else { 1 }
 
   claim if succeeds {
-    any planner.plan(_) returned plan { has_printed(plan, options.plan) }
+    any planner.plan(_, _) returned plan { has_printed(plan, options.plan) }
   }
 
   claim if succeeds {
-    any planner.plan(_) returned plan {
+    any planner.plan(_, _) returned plan {
       result == Int(plan.rows.any(row => row.action is :skip(_)))
     }
   }

@@ -9,7 +9,7 @@ part tallied
 import ./cheapest { Change, Tally }
 import ./drill { Drill, Shot, Turn }
 import ./machine { Millis }
-import ./pose { Pose }
+import ./pose { Pose, SpeedLimit }
 import ./solver { Obstacle, Setting, Solution }
 
 pub type Action = throw(Setting) | skip(Obstacle)
@@ -85,7 +85,12 @@ spec fn waits_least(
   }
 }
 
-pub fn plan(drill: Drill) -> Plan {
+// The settings that the plan may choose from.
+fn solution_for(shot: Shot, max_speed: SpeedLimit?) -> Solution {
+  solver.solve(shot.spot, shot.spin, shot.arc).limited_to(max_speed)
+}
+
+pub fn plan(drill: Drill, max_speed: SpeedLimit? = none) -> Plan {
   claim terminates
   claim result.rows.size == drill.shots.size and result.steps.size == drill.turns.size
   claim every i, row in result.rows { row.shot == drill.shots[i] }
@@ -99,10 +104,8 @@ pub fn plan(drill: Drill) -> Plan {
       and step.action == row.action
   }
 
-  // A shot is skipped only if the solver found nothing, and otherwise gets one of its own settings.
-  claim every row in result.rows {
-    is_offered(row.action, solver.solve(row.shot.spot, row.shot.spin, row.shot.arc))
-  }
+  // A shot is skipped only if it has no setting that's slow enough, and otherwise gets one that is.
+  claim every row in result.rows { is_offered(row.action, solution_for(row.shot, max_speed)) }
 
   claim every step in result.steps {
     if step.action is :throw(setting) {
@@ -118,12 +121,12 @@ pub fn plan(drill: Drill) -> Plan {
   // No other plan waits less, and that includes every plan without shortcuts.
   claim waits_least(
     result.rows.map(row => row.action),
-    drill.shots.map(shot => solver.solve(shot.spot, shot.spin, shot.arc)),
+    drill.shots.map(shot => solution_for(shot, max_speed)),
     drill.turns,
     result.steps.map(step => step.due_ms),
   )
 
-  solutions = drill.shots.map(shot => solver.solve(shot.spot, shot.spin, shot.arc))
+  solutions = drill.shots.map(shot => solution_for(shot, max_speed))
   due_ms = due_times(drill, solutions)
   actions = choose(solutions, drill.turns, due_ms)
   steps = List.filled_by(drill.turns.size, i => {

@@ -4,8 +4,8 @@ import ./drill { Arc, Spin, SpinKind }
 import ./machine { Machine }
 import ./samples
 
-fn arcs_for(text: Str) -> List<Arc?> {
-  plan(drill.parse(text)).steps.map(step => {
+fn arcs_for(text: Str, max_speed: SpeedLimit? = none) -> List<Arc?> {
+  plan(drill.parse(text), max_speed).steps.map(step => {
     if step.action is :throw(setting) { some(setting.arc) } else { none }
   })
 }
@@ -23,6 +23,12 @@ test "a named arc is kept even if it costs a wait, and the others are planned ar
     == [:low, :low, :high]
   expect arcs_for("0 900 top:30 2 high\n0 900 top:30 0.4") == [:high, :medium]
   expect arcs_for("0 1300 top:70 2 low\n0 1300 top:70 2") == [none, :high]
+}
+
+test "a shot that's too fast takes the lowest arc that isn't, unless it names its own" {
+  expect arcs_for("-500 1150 top:30 2\n0 900 none 2", 10) == [:medium, :low]
+  expect arcs_for("-500 1150 top:30 2\n0 900 none 2", 8) == [:high, :medium]
+  expect arcs_for("-500 1150 top:30 2 low\n-500 1150 top:30 2 high", 10) == [none, :high]
 }
 
 test "a shot with no setting keeps its place, and the others are planned around it" {
@@ -127,28 +133,51 @@ fn written_out(sample: samples.Sample) -> List<Shot> {
   })
 }
 
-// Returns every way to give each of these shots one setting, on its arc if it names one.
-fn combinations(shots: [Shot]) -> List<List<Setting?>> {
+// How fast a setting's ball would leave with both wheels 4 rpm fast, in meters a second.
+fn top_speed(setting: Setting) -> F64 {
+  average_rpm = F64(setting.pose.top + setting.pose.bottom) / 2000.0 + 4.0
+  average_rpm / 60.0 * 0.06 * 355.0 / 113.0
+}
+
+// Returns every way to give each of these shots one setting that's slow enough, on its arc if it
+// names one.
+fn combinations(shots: [Shot], max_speed: SpeedLimit?) -> List<List<Setting?>> {
   last = shots.last() else return [[]]
   var choices = List<Setting?>()
   if solver.solve(last.spot, last.spin) is :found(settings) {
     for setting in settings {
+      if max_speed is some(limit) and top_speed(setting) > F64(limit.units) / 100.0 { continue }
       if last.arc is none or last.arc == setting.arc { choices.push(setting) }
     }
   }
 
   if choices.is_empty() { choices.push(none) }
-  combinations(shots[..shots.size - 1]).flat_map(before => choices.map(choice => before + [choice]))
+  combinations(shots[..shots.size - 1], max_speed)
+    .flat_map(before => choices.map(choice => before + [choice]))
 }
 
-test "no other setting for each line is better, counting every round" (seed: u32) {
-  set_time_limit(120s)
+fn expect_best_plan(seed: u32, max_speed: SpeedLimit?) {
   sample = random_sample(3, seed)
   parsed = drill.parse(sample.text())
   shots = written_out(sample)
   lines = sample.cues.filter_map(cue => cue.shot)
-  costs = combinations(parsed.shots).map(choice => cost_of(shots, lines.map(line => choice[line])))
-  expect cost_of(shots, plan(parsed).steps.map(step => step.action.setting())) == costs.min()
+  costs = combinations(parsed.shots, max_speed)
+    .map(choice => cost_of(shots, lines.map(line => choice[line])))
+  planned = plan(parsed, max_speed).steps.map(step => step.action.setting())
+  expect cost_of(shots, planned) == costs.min()
+}
+
+test "no other setting for each line is better, counting every round" (seed: u32) {
+  set_time_limit(120s)
+  expect_best_plan(seed, none)
+}
+
+// Most balls leave at 4 to 10 m/s, so that's where a limit leaves a shot only some of its arcs.
+type TightLimit = SpeedLimit where 4 <= it <= 10
+
+test "nor is any other that's slow enough, under a limit" (seed: u32, limit: TightLimit) {
+  set_time_limit(120s)
+  expect_best_plan(seed, limit)
 }
 
 test "a row has its shot's number of turns, its longest change and its longest wait" (seed: u32) {

@@ -1,7 +1,7 @@
 // The speeds of the two wheels and the angles of the head, and the launch that they give a ball.
 
 import ./fixed { Angle, degree }
-import ./flight { Launch }
+import ./flight { Launch, meter }
 
 // Wheel speeds are in thousandths of a revolution a minute.
 pub const rpm = 1000
@@ -27,8 +27,11 @@ pub data Pose { top: WheelSpeed, bottom: WheelSpeed, pan: Angle, tilt: Angle, ro
 // has to run 40 rpm above the wheels' average, and the bottom one 40 rpm below it.
 pub const twist_per_turn = 40 * rpm
 
+const pi_numerator = 355
+const pi_denominator = 113
+
 // One rpm moves a wheel's rim at pi millimeters a second.
-fn rim_speed(wheel_speed: Int) -> Int { wheel_speed * 355 / 113 }
+fn rim_speed(wheel_speed: Int) -> Int { wheel_speed * pi_numerator / pi_denominator }
 
 // The ball doesn't slip, so its top moves with one rim and its bottom with the other.
 pub fn Pose.launch(self) -> Launch {
@@ -41,6 +44,16 @@ pub fn Pose.launch(self) -> Launch {
   }
 }
 
+// The fastest that the coach lets a ball leave, in meters a second.
+pub type SpeedLimit = Decimal(2) where 1 <= it <= 20
+
+// Whether this setting's ball keeps to the limit even with both wheels as fast as their tolerance
+// allows. A launch's speed is rounded down, so this compares without dividing.
+pub fn Pose.is_slow_enough(self, limit: SpeedLimit) -> Bool {
+  both_wheels = @top + @bottom + 2 * wheel_tolerance
+  both_wheels * pi_numerator <= 2 * limit.units * (meter / 100) * pi_denominator
+}
+
 test "the wheels' average gives the speed, and their difference gives the spin" {
   twist = 50 * twist_per_turn
   pose = Pose { top: 1000 * rpm + twist, bottom: 1000 * rpm - twist, pan: 1, tilt: 2, roll: 3 }
@@ -48,4 +61,19 @@ test "the wheels' average gives the speed, and their difference gives the spin" 
   // A ball that's 40 mm across and turns 50 times a second has a surface speed of 2 pi m/s.
   expect pose.launch()
     == Launch { speed: 3_141_592, spin_speed: 6_283_185, pan: 1, tilt: 2, roll: 3 }
+}
+
+test "a setting is slow enough up to exactly the limit, less the wheels' tolerance" {
+  // 1130 rpm is exactly 3.55 m/s.
+  pose = Pose { top: 3126 * rpm, bottom: -874 * rpm, pan: 0, tilt: 0, roll: 0 }
+  expect pose.is_slow_enough(3.55) and not pose.is_slow_enough(3.54)
+  expect not Pose { ..pose, top: pose.top + 1 }.is_slow_enough(3.55)
+}
+
+test "a speed that only rounds down to the limit is too fast" {
+  // 318.31 rpm is 1.0000004 m/s.
+  fastest = Pose { top: 318_310, bottom: 318_310, pan: 0, tilt: 0, roll: 0 }
+  expect fastest.launch().speed == meter
+  expect not Pose { ..fastest, top: 314_310, bottom: 314_310 }.is_slow_enough(1)
+  expect Pose { ..fastest, top: 314_309, bottom: 314_309 }.is_slow_enough(1)
 }

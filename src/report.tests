@@ -53,10 +53,11 @@ test planned_row {
 
 test "a plan gives the reason for each shot that has no setting" {
   rows = Obstacle.all.map(obstacle => Row { shot, action: :skip(obstacle), forecast: Forecast {} })
-  expect plan_text(Plan { rows, steps: [] }).lines()[7..] == [
+  expect plan_text(Plan { rows, steps: [] }).lines()[8..] == [
     "",
     "No setting for shot 1: the wheels can't run fast enough for this much spin on any of the three arcs.",
     "No setting for shot 2: none of the three arcs over the net comes down there.",
     "No setting for shot 3: the spot is so near an edge that the ball might miss the table.",
+    "No setting for shot 4: the ball would be faster than the speed limit.",
   ]
 }

@@ -5,7 +5,7 @@ import ./drill { Arc, Spin }
 import ./fixed { cos, degree, sin }
 import ./flight { Flight, fly, is_in_play, millimeter }
 import ./guesses
-import ./pose { Pose, angle_tolerance, max_tilt, rpm, wheel_tolerance }
+import ./pose { Pose, SpeedLimit, angle_tolerance, max_tilt, rpm, wheel_tolerance }
 import ./search { Goal, Twist }
 
 // The offset is the angle between the pose's roll and its spin's usual one, so it's 0 unless the
@@ -17,6 +17,7 @@ pub table Obstacle | message: Str {
   too_much_spin    | "the wheels can't run fast enough for this much spin on any of the three arcs"
   out_of_reach     | "none of the three arcs over the net comes down there"
   too_near_edge    | "the spot is so near an edge that the ball might miss the table"
+  too_fast         | "the ball would be faster than the speed limit"
 }
 
 // The reason to give a coach who may have named the only arc to try.
@@ -25,7 +26,7 @@ pub fn Obstacle.reason(self, named_arc: Arc?) -> Text {
   match self {
     :too_much_spin => "the wheels can't run fast enough for this much spin on the {arc.name} arc"
     :out_of_reach => "the {arc.name} arc doesn't come down there"
-    :too_near_edge => @message
+    :too_near_edge | :too_fast => @message
   }
 }
 
@@ -132,6 +133,14 @@ pub fn solve(spot: Spot, spin: Spin, named_arc: Arc? = none) -> Solution {
   }
 
   if settings.is_empty() { :not_found(obstacle) } else { :found(settings) }
+}
+
+// Keeps just the settings that are slow enough. A shot that had none anyway keeps its reason.
+pub fn Solution.limited_to(take self, max_speed: SpeedLimit?) -> Solution {
+  limit = max_speed else return self
+  :found(settings) = self else return self
+  slow = settings.filter(setting => setting.pose.is_slow_enough(limit))
+  if slow.is_empty() { :not_found(:too_fast) } else { :found(slow) }
 }
 
 fn solve_arc(spot: Spot, spin: Spin, arc: Arc) -> Pose {

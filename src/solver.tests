@@ -59,6 +59,7 @@ fn is_apt(obstacle: Obstacle, spot: Spot, turns_per_second: Int) -> Bool {
     :too_much_spin => turns_per_second >= if spot.depth_mm < 95 { crippling_spin } else { 70 }
     :out_of_reach => spot.depth_mm < 130
     :too_near_edge => spot.across_mm.abs() > 762 - 20 or spot.depth_mm > 1370 - 20
+    :too_fast => false  // There's no limit here.
   }
 }
 
@@ -309,4 +310,25 @@ test reason_for {
   "0 130 none 1 high"     => "the high arc doesn't come down there"
   "762 140 top:40 1 low"  => "the spot is so near an edge that the ball might miss the table"
   "762 140 top:40 1 high" => "the high arc doesn't come down there"
+}
+
+fn arcs_or_reason(line: Str, limit: SpeedLimit) -> Text {
+  shot = drill.parse(line).shots[0]
+  match solve(shot.spot, shot.spin, shot.arc).limited_to(limit) {
+    :found(settings) => settings.map(setting => setting.arc.name).join(" ")
+    :not_found(obstacle) => obstacle.reason(shot.arc)
+  }
+}
+
+test arcs_or_reason {
+  "-500 1150 top:30 2", 20        => "low medium high"
+  "-500 1150 top:30 2", 10        => "medium high"
+  "-500 1150 top:30 2", 7.64      => "high"
+  "-500 1150 top:30 2", 7.63      => "the ball would be faster than the speed limit"
+  "-500 1150 top:30 2 medium", 10 => "medium"
+  "-500 1150 top:30 2 low", 10    => "the ball would be faster than the speed limit"
+  "0 900 left:20 2", 7            => "medium medium high high"
+  "762 900 none 1", 1             => "the spot is so near an edge that the ball might miss the table"
+  "0 130 none 1", 3               => "the ball would be faster than the speed limit"
+  "0 130 none 1 high", 3          => "the high arc doesn't come down there"
 }
