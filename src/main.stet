@@ -1,4 +1,4 @@
-// drill-robot [--plan] [FILE]
+// drill-robot [--plan] [--max-speed SPEED] [FILE]
 //
 // Reads a drill from the named file, or from standard input if there's none. It prints the plan,
 // and then runs the drill and prints where each ball landed.
@@ -9,6 +9,7 @@ import tasks
 import ./drill { Drill }
 import ./machine
 import ./planner { Plan }
+import ./pose { SpeedLimit }
 import ./report
 import ./session
 
@@ -20,11 +21,12 @@ claim never uses machine.Machine.release except [session.run]
 
 // Plans a table tennis drill, and runs it on a simulated ball machine.
 data Options {
-  file: cli.File?,  // the drill, with ACROSS DEPTH SPIN INTERVAL on each line
-  plan: Bool,       // only print the plan, and don't run the drill
+  file: cli.File?,         // the drill, with ACROSS DEPTH SPIN INTERVAL on each line
+  plan: Bool,              // only print the plan, and don't run the drill
+  max_speed: SpeedLimit?,  // let no ball leave faster than this, from 1 to 20 m/s
 }
 
-Options is cli.Cli { file as "FILE" }
+Options is cli.Cli { file as "FILE", max_speed as "--max-speed SPEED" }
 
 // The ways that a run can fail. Each one holds the message for the user.
 type Failure = bad_input(Text) | write_failed(Text)
@@ -91,7 +93,7 @@ fn run(options: Options) -> u8 {
     }
   }
 
-  plan = planner.plan(read_drill(options.file))
+  plan = planner.plan(read_drill(options.file), options.max_speed)
   print_plan(plan)
   if not options.plan { print("\n{report.drill_text(session.run(plan))}") }
   if plan.rows.any(row => row.action is :skip(_)) { 1 } else { 0 }

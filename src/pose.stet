@@ -45,7 +45,7 @@ pub fn Pose.launch(self) -> Launch {
 }
 
 // The fastest that the coach lets a ball leave, in meters a second.
-pub type SpeedLimit = Decimal(2) where 1 <= it <= 20
+pub type SpeedLimit = Decimal(2) where 1 <= it <= 20, "must be from 1 to 20 meters a second"
 
 // Whether this setting's ball keeps to the limit even with both wheels as fast as their tolerance
 // allows. A launch's speed is rounded down, so this compares without dividing.

@@ -1,6 +1,7 @@
 import random
 import ./drill { Drill, Spin, SpinKind }
 import ./guesses
+import ./pose { SpeedLimit, rpm }
 import ./search
 
 fn entries_for(text: Str) -> List<Entry> { run(planner.plan(drill.parse(text))) }
@@ -72,6 +73,23 @@ test "in a hurried drill, every ball is good and waits as the plan forecast" (se
 
     // The last ball may have left up to a tolerance off its setting, which is a millisecond's move.
     expect (throw.wait_ms - plan.rows[i].forecast.wait_ms).abs() <= 1
+  }
+}
+
+test "at every limit, a hurried ball is slow enough, and has its spin and its spot" {
+  // Each ball leaves as soon as the wheels have settled, so they're still off their setting.
+  text = "0 1300 top:60 0\n0 900 back:60 0\n0 600 top:40 0\n0 300 back:40 0"
+  for hundredths in 400..=1000 {
+    limit = SpeedLimit.units(hundredths)
+    for entry in run(planner.plan(drill.parse(text), limit)) {
+      :thrown(throw) = entry.outcome else continue
+      expect throw.pose.launch().speed <= hundredths * 10_000
+
+      spin = entry.shot.spin
+      difference = Int(spin.turns_per_second) * if spin.kind is :back { -80 } else { 80 }
+      expect (throw.pose.top - throw.pose.bottom - difference * rpm).abs() <= 8 * rpm
+      expect (throw.flight.depth - entry.shot.spot.depth_mm * 1000).abs() <= 25_000
+    }
   }
 }
 
