@@ -21,7 +21,7 @@ claim never uses machine.Machine.release except [session.run]
 
 // Plans a table tennis drill, and runs it on a simulated ball machine.
 data Options {
-  file: cli.File?,         // the drill, with ACROSS DEPTH SPIN INTERVAL on each line
+  file: cli.File?,         // the drill, or standard input if no file is named
   plan: Bool,              // only print the plan, and don't run the drill
   max_speed: SpeedLimit?,  // let no ball leave faster than this, from 1 to 20 m/s
 }
@@ -60,7 +60,25 @@ fn print_plan(plan: Plan) {
   print(report.plan_text(plan))
 }
 
-fn print_help(lines: [LogLine]) { print(lines.map(line => "{line}\n").join("")) }
+const drill_help = """
+  Each line of a drill is blank, or has one of these forms:
+    ACROSS DEPTH SPIN INTERVAL      a shot, as in -400 1100 top:40 1.2
+    ACROSS DEPTH SPIN INTERVAL ARC  a shot that only goes over on this arc
+    rest SECONDS                    add this time to the next ball's
+    repeat N                        run the lines up to its end N times, from 1 to 1000
+    end                             close the last repeat that's still open
+    # COMMENT                       ignored, and may also follow any other line
+
+  ACROSS is millimeters to the player's right, and DEPTH is millimeters past the net.
+  SPIN is none, or a kind and its turns per second. The kinds are top, back, left,
+  right, top-left, top-right, back-left and back-right.
+  INTERVAL is seconds since the last ball, and ARC is low, medium or high.
+  """
+
+fn print_help(lines: [LogLine]) {
+  usage = lines.map(line => "{line}\n").join("")
+  print("{usage}\n{drill_help}\n")
+}
 
 // Whether the output is just this plan, followed by the record of running it if that was wanted.
 spec fn has_printed(plan: Plan, is_plan_only: Bool) -> Bool {

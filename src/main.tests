@@ -48,15 +48,34 @@ test "--help prints the usage, and an unknown option is refused" with scenarios 
   help = """
     usage: drill-robot [options] [FILE]
     Plans a table tennis drill, and runs it on a simulated ball machine.
-      FILE               the drill, with ACROSS DEPTH SPIN INTERVAL on each line
+      FILE               the drill, or standard input if no file is named
       --plan             only print the plan, and don't run the drill
       --max-speed SPEED  let no ball leave faster than this, from 1 to 20 m/s
       -h, --help
+
+    Each line of a drill is blank, or has one of these forms:
+      ACROSS DEPTH SPIN INTERVAL      a shot, as in -400 1100 top:40 1.2
+      ACROSS DEPTH SPIN INTERVAL ARC  a shot that only goes over on this arc
+      rest SECONDS                    add this time to the next ball's
+      repeat N                        run the lines up to its end N times, from 1 to 1000
+      end                             close the last repeat that's still open
+      # COMMENT                       ignored, and may also follow any other line
+
+    ACROSS is millimeters to the player's right, and DEPTH is millimeters past the net.
+    SPIN is none, or a kind and its turns per second. The kinds are top, back, left,
+    right, top-left, top-right, back-left and back-right.
+    INTERVAL is seconds since the last ball, and ARC is low, medium or high.
     """
   expect_output("--help", "", help, exit_code: 0)
   with_tool(() => {
     expect run_command("--fast") == refusal("unknown option --fast (see --help)")
   })
+}
+
+test "the help names every kind of spin and every arc" {
+  words = drill_help.replace(",", " ").replace(".", " ").words().map(word => "{word}")
+  expect drill.SpinKind.all.all(kind => words.has(kind.word))
+  expect drill.Arc.all.all(arc => words.has(arc.name))
 }
 
 test "lost help ends the tool with 3" with scenarios {
