@@ -1042,3 +1042,16 @@ test "the limit is from 1 to 20, and is written like an interval" with scenarios
     }
   })
 }
+
+test "a drill may last 100 million years, and not a millisecond more" with scenarios {
+  // Each of the 100,000 rounds takes just 1,000 years.
+  rests = "rest 4294967.295\n".repeat(7347)
+  longest = "repeat 100\nrepeat 1000\n{rests}0 900 none 2475283.635\nend\nend\n"
+  with_tool(() => {
+    expect run_command("--plan", input: "{longest}rest 1\n").exit_code == 0
+    for input in ["rest 0.001\n{longest}", longest.replace(".635", ".636")] {
+      expect run_command("", input: input)
+        == refusal("the drill would last more than 100 million years")
+    }
+  })
+}
