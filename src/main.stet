@@ -9,9 +9,10 @@ import tasks
 import ./drill { Drill }
 import ./machine
 import ./planner { Plan }
-import ./pose { SpeedLimit }
+import ./pose { Pose, SpeedLimit }
 import ./report
 import ./session
+import ./solver
 
 // A drill never starts until its plan, which names each shot that has no setting, has been written.
 claim before session.run(plan) { print_plan(plan) returned _ }
@@ -93,9 +94,9 @@ spec fn has_printed(plan: Plan, is_plan_only: Bool) -> Bool {
 }
 
 fn run(options: Options) -> u8 {
-  // There's one plan, which is for the drill that was read, and it's run once at most.
-  claim before planner.plan(planned, _) {
-    any read_drill(_) returned parsed { parsed == planned }
+  // There's one plan, for the drill and the limit that were given, and it's run once at most.
+  claim before planner.plan(planned, max_speed) {
+    max_speed == options.max_speed and any read_drill(_) returned parsed { parsed == planned }
   }
 
   claim planner.plan.calls.size <= 1
@@ -108,6 +109,27 @@ fn run(options: Options) -> u8 {
   claim if succeeds {
     any planner.plan(_, _) returned plan {
       result == Int(plan.rows.any(row => row.action is :skip(_)))
+    }
+  }
+
+  // No ball leaves faster than the limit, from the pose that it really leaves with.
+  claim every session.run(_) returned entries {
+    every entry in entries {
+      if entry.outcome is :thrown(throw) and options.max_speed is some(limit) {
+        throw.pose.launch().speed <= limit.units * 10_000
+      }
+    }
+  }
+
+  // Slowed or not, it lands near its spot, and is within tolerance of a setting for its spin.
+  claim every session.run(_) returned entries {
+    every entry in entries {
+      if entry.outcome is :thrown(throw) {
+        session.lands_near(throw.flight, entry.shot.spot) and any setting: Pose {
+          machine.is_within_tolerance(throw.pose, setting)
+            and solver.delivers(setting, entry.shot.spot, entry.shot.spin)
+        }
+      }
     }
   }
 

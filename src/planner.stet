@@ -9,7 +9,7 @@ part tallied
 import ./cheapest { Change, Tally }
 import ./drill { Drill, Shot, Turn }
 import ./machine { Millis }
-import ./pose { Pose, SpeedLimit }
+import ./pose { Pose, SpeedLimit, has_room_under }
 import ./solver { Obstacle, Setting, Solution }
 
 pub type Action = throw(Setting) | skip(Obstacle)
@@ -116,6 +116,12 @@ pub fn plan(drill: Drill, max_speed: SpeedLimit? = none) -> Plan {
   // A shot is never thrown on another arc than the one that it names.
   claim every step in result.steps {
     if step.action is :throw(setting) and step.shot.arc is some(arc) { setting.arc == arc }
+  }
+
+  claim every step in result.steps {
+    if step.action is :throw(setting) and max_speed is some(limit) {
+      has_room_under(setting.pose, limit)
+    }
   }
 
   // No other plan waits less, and that includes every plan without shortcuts.

@@ -47,9 +47,17 @@ pub fn Pose.launch(self) -> Launch {
 // The fastest that the coach lets a ball leave, in meters a second.
 pub type SpeedLimit = Decimal(2) where 1 <= it <= 20, "must be from 1 to 20 meters a second"
 
+// Whether a ball from this setting would be no faster than the limit with both wheels 4 rpm fast. A
+// wheel is 60 mm across, so 2260 rpm between the two is 3.55 m/s.
+pub spec fn has_room_under(setting: Pose, limit: SpeedLimit) -> Bool {
+  (setting.top + 4000 + setting.bottom + 4000) * 355 <= limit.units * 2_260_000
+}
+
 // Whether this setting's ball keeps to the limit even with both wheels as fast as their tolerance
 // allows. A launch's speed is rounded down, so this compares without dividing.
 pub fn Pose.is_slow_enough(self, limit: SpeedLimit) -> Bool {
+  claim result == has_room_under(self, limit)
+
   both_wheels = @top + @bottom + 2 * wheel_tolerance
   both_wheels * pi_numerator <= 2 * limit.units * (meter / 100) * pi_denominator
 }

@@ -134,6 +134,13 @@ pub fn run(plan: Plan) -> List<Entry> {
     if entry.outcome is :thrown(throw) { lands_near(throw.flight, entry.shot.spot) }
   }
 
+  // Every ball leaves within tolerance of its setting, and so with the spin that was planned.
+  claim every i, entry in result {
+    if entry.outcome is :thrown(throw) {
+      plan.steps[i].action is :throw(setting) and is_within_tolerance(throw.pose, setting.pose)
+    }
+  }
+
   var machine = Machine.new(), clock_ms = 0, entries = List<Entry>()
   for done, step in plan.steps {
     invariant entries.size == done and clock_ms == end_ms(entries, done)
@@ -160,6 +167,7 @@ pub fn run(plan: Plan) -> List<Entry> {
 fn throw_ball(edit machine: Machine, setting: Pose, spot: Spot, due_ms: Millis) -> Throw {
   proved require machine.elapsed_ms == 0
   claim is_true_throw(result, old machine.last_ball, setting, spot, due_ms)
+  claim is_within_tolerance(result.pose, setting)
   claim result.pose == setting or lands_near(result.flight, spot)
   claim machine.last_ball == result.pose and machine.elapsed_ms == 0
 

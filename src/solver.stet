@@ -5,7 +5,7 @@ import ./drill { Arc, Spin }
 import ./fixed { cos, degree, sin }
 import ./flight { Flight, fly, is_in_play, millimeter }
 import ./guesses
-import ./pose { Pose, SpeedLimit, angle_tolerance, max_tilt, rpm, wheel_tolerance }
+import ./pose { Pose, SpeedLimit, angle_tolerance, has_room_under, max_tilt, rpm, wheel_tolerance }
 import ./search { Goal, Twist }
 
 // The offset is the angle between the pose's roll and its spin's usual one, so it's 0 unless the
@@ -137,6 +137,17 @@ pub fn solve(spot: Spot, spin: Spin, named_arc: Arc? = none) -> Solution {
 
 // Keeps just the settings that are slow enough. A shot that had none anyway keeps its reason.
 pub fn Solution.limited_to(take self, max_speed: SpeedLimit?) -> Solution {
+  claim if max_speed is none or old self is :not_found(_) { result == old self }
+  claim if max_speed is some(limit) and old self is :found(settings) {
+    match result {
+      :found(kept) => kept.size > 0 and every setting: Setting {
+        kept.has(setting) == (settings.has(setting) and has_room_under(setting.pose, limit))
+      }
+      :not_found(obstacle) => obstacle is :too_fast
+        and every setting in settings { not has_room_under(setting.pose, limit) }
+    }
+  }
+
   limit = max_speed else return self
   :found(settings) = self else return self
   slow = settings.filter(setting => setting.pose.is_slow_enough(limit))
