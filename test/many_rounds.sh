@@ -5,7 +5,7 @@ set -eu
 # Runs a drill, sets $took to its time in seconds, and checks that it comes to 100,000 shots.
 run_drill() {
   start=$(date +%s)
-  "$PROGRAM" "$1" > out
+  "$PROGRAM" "$@" > out
   took=$(($(date +%s) - start))
   grep -q '^Threw 100,000 of 100,000 shots' out || { echo "$1: $(tail -1 out)"; exit 1; }
 }
@@ -34,6 +34,17 @@ awk '
   }
   END { if (refused || done != 100000) exit 1 }
 ' out
+
+# The first line's low arc is too fast for this limit, though there's time to spin up for it.
+balls_above() {
+  awk -v limit="$1" '/^Drill$/ { started = 1 } started && /^ *[0-9]+ / && $4 > limit' out | wc -l
+}
+
+printf 'repeat 50\nrepeat 1000\n-500 1150 top:30 2\n500 400 left:20 0\nend\nend\n' > fast
+run_drill fast
+[ "$(balls_above 8)" -eq 50000 ] || { echo "the drill isn't fast without a limit"; exit 1; }
+run_drill fast --max-speed 8
+[ "$(balls_above 8)" -eq 0 ] || { echo "a ball was faster than the limit"; exit 1; }
 
 # Balls with no spin have the most settings, and each of these lines has to be solved by itself.
 spinless() {
