@@ -9,6 +9,7 @@ You list landing spots, spins and intervals. The tool finds wheel speeds and hea
     stet build
     tmp/main drills/mixed.txt            # prints drills/mixed.out
     tmp/main --plan drills/mixed.txt     # stops after the plan
+    tmp/main --max-speed 8 drills/mixed.txt
     echo '0 900 top:40 1' | tmp/main
 
 A drill has one shot on each line, and `#` starts a comment:
@@ -36,15 +37,17 @@ Other lines give rounds and rests:
       rest 30
     end
 
-- `repeat N` runs the lines up to its `end` from 1 to 1000 times. Repeats nest up to four deep, each has to hold a shot, and indents mean nothing. A drill with a repeat may come to 100,000 shots, counting every round and skipped shots too.
+- `repeat N` runs the lines up to its `end` from 1 to 1000 times. Repeats nest up to four deep, each has to hold a shot, and indents mean nothing. A drill with a repeat may come to 100,000 shots, counting every round and skipped shots too. No drill may last more than 100 million years.
 - `rest SECONDS` adds its time to the next ball's, even across rounds. Rests after the last ball add nothing.
 - A shot's line has one setting for all its rounds. Two lines that read alike are planned separately.
+
+`--max-speed SPEED` lets no ball leave faster than SPEED, which is from 1 to 20 m/s with up to two decimals. The plan then only uses settings that would keep to it with both wheels 4 rpm fast. So a fast shot goes over on a slower arc, to the same spot with the same spin, even if that adds a wait. It's skipped if no arc is slow enough, or if it names one that isn't.
 
 The plan has a row for each shot's line, and the drill's table has one each time that it comes up, under the same number. If the drill has a repeat, the plan's `times` is how often that is, and the drill's `round` gives the rounds from the outermost in, as in `2.13`.
 
 In the plan, `top`, `bottom` and `roll` are what's really used, shortcut or not. `change` is how long the machine needs to get ready for a shot, and `wait` is how much longer that is than the shot's interval, with any rests and skipped shots' intervals just before it. Each is the longest over the shot's rounds. On the map, `o` is one ball, a digit is that many, and `*` is ten or more.
 
-The exit code is 0 if every shot has a setting, 1 if any has none, 2 if the drill can't be read or has a mistake, and 3 if the output couldn't be written. Time is simulated: a drill of 1,000 shots takes about a quarter of a second, or up to 0.6 s if they have no spin. Each line is solved only once, so 100,000 shots take about a second if they're rounds of a few lines, and up to 40 s if every one has a line of its own.
+The exit code is 0 if every shot has a setting, 1 if any has none, 2 if an option is bad or the drill can't be read or has a mistake, and 3 if the output couldn't be written. Time is simulated: a drill of 1,000 shots takes about a quarter of a second, or up to 0.6 s if they have no spin. Each line is solved only once, so 100,000 shots take about a second if they're rounds of a few lines, and up to 40 s if every one has a line of its own.
 
 ## The machine
 
@@ -61,14 +64,15 @@ A part has settled once it has been within tolerance for 20 ms. A ball takes 20 
 These are about the simulated machine and ball. `stet prove --list-claims` lists the claims.
 
 - **Settling.** A ball only leaves if both wheels and all three angles were within tolerance of its setting after each of the last 20 milliseconds, and 0.4 s has passed since any earlier ball. No motor is driven faster than the table above says, and the wheels slow as each ball passes.
-- **Order, and no dropped shots.** If a drill is accepted, each shot's line becomes one shot, with that line's spot, spin, interval and arc, and no other kind of line break hides a shot in a comment. The shots come up just as if every round were written out: as many, in that order, and with the same rests between them. Each shot has one numbered row in the plan, and a row under that number in the drill's table each time that it comes up. A shot is skipped only if the search found no setting for it, and its row says so. Every other shot is thrown.
+- **Order, and no dropped shots.** If a drill is accepted, each shot's line becomes one shot, with that line's spot, spin, interval and arc, and no other kind of line break hides a shot in a comment. The shots come up just as if every round were written out: as many, in that order, and with the same rests between them. Each shot has one numbered row in the plan, and a row under that number in the drill's table each time that it comes up. A shot is skipped only if the search found no setting for it, or none that's slow enough, and its row says so. Every other shot is thrown.
 - **The same ball.** A shot has the same setting in every round, and is never thrown on another arc than the one that it names. That a setting really clears the net by its arc's height is only tested.
 - **Warning first.** The drill doesn't start until the plan has been written, and the plan has a line that names each shot with no setting. `--plan` never starts it.
 - **Times and waits.** A ball's time is the last ball's, plus its interval, the rests since and the intervals of the shots skipped since, plus its wait, which is never negative. That's just how long the motors ran, from the pose that the last ball left with to this one's. A ball waits only while the machine isn't ready or the ball would miss. Its row shows its time, and any wait with the part that it was for.
 - **Landings.** From the pose that it really leaves with, every ball, shortcut or not, clears the net and lands on the table, within 10 mm across and 25 mm in depth of its spot. Its row shows that landing to the nearest millimeter. This rests on the two checks below.
-- **Settings.** Every setting is within the machine's range, and has the wheel difference and the roll for its spin or for one of its shortcuts. Either way, it gives the ball the same topspin and sidespin. A shortcut never replaces the setting that it came from, or saves a shot that has none.
-- **Least waiting.** No other choice of one setting for each line, among those that were found, is forecast to wait less in all than the plan, counting every ball of every round. So no drill is planned to wait longer than it would without shortcuts. The forecast itself is only tested.
-- **Output.** When nothing fails, the output is the plan and the record for the drill that was read, and the exit code is 1 just if a shot has no setting. If reading or writing fails, it's 2 or 3, and it's always 3 for output that's lost, even the help.
+- **The speed limit.** From the pose that it really leaves with, no ball is faster than the limit. A ball that's been slowed lands as close to its spot as any other must, and leaves within tolerance of a setting for its spin. The limit takes away just the settings that would be too fast with both wheels 4 rpm fast. It's the reason for a skip if it takes them all, and a shot that had none anyway keeps its reason. Reading the limit from the command line is only tested.
+- **Settings.** Every setting is within the machine's range, and has the wheel difference and the roll for its spin or for one of its shortcuts. Either way, it gives the ball the same topspin and sidespin. A shortcut never replaces the setting that it came from, or saves a shot that has none. That a speed limit keeps or drops the two together is only tested.
+- **Least waiting.** No other choice of one setting for each line, among those that were found and are slow enough, is forecast to wait less in all than the plan, counting every ball of every round. So no drill is planned to wait longer than it would without shortcuts. The forecast itself is only tested.
+- **Output.** When nothing fails, the output is the plan and the record for the drill that was read and the limit that was given, and the exit code is 1 just if a shot has no setting. If reading or writing fails, it's 2 or 3, and it's always 3 for output that's lost, even the help.
 - **No hangs.** Planning and running a drill always come to an end, so no shot waits forever.
 - **The parser.** No input can crash it.
 
@@ -89,8 +93,8 @@ It's proved that no setting escapes the first check, and no ball the second.
 - That the search finds a setting for ordinary shots: up to 60 turns a second, at least 200 mm past the net and 25 mm inside the edges. Beyond those, that it finds shots that were built from a known setting on one of the three arcs. The proofs would still hold if it found none.
 - That a shot with no setting is given the right reason.
 - That the margin is enough, so that a ball at the extremes of the tolerances needn't be held.
-- That each setting offers every shortcut that passes the checks, and that a shortcut flies exactly as its setting does.
+- That each setting offers every shortcut that passes the checks, and that a shortcut flies exactly as its setting does, and so at its speed.
 - That the plan forecasts each wait to within a millisecond, and that among plans that wait equally it has the lowest arcs, and then the rolls nearest the usual ones.
-- That the right file is read, that a drill with no mistakes is accepted, that one that's too large, is nested too deep or has an empty repeat is refused, and which mistake is reported for a bad one.
+- That the right file is read, that a drill with no mistakes is accepted, that one that's too large or too long, is nested too deep or has an empty repeat is refused, and which mistake is reported for a bad one.
 - The rest of the output: the plan's `times`, spins, settings, changes and waits, the drill's `round`, `speed` and `off by`, when the extra columns appear, the map, the summary, the help, how columns line up, and that a shot with a setting gets no warning.
 - That none of the stops above ever happens.
