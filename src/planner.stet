@@ -85,11 +85,6 @@ spec fn waits_least(
   }
 }
 
-// The settings that the plan may choose from.
-fn solution_for(shot: Shot, max_speed: SpeedLimit?) -> Solution {
-  solver.solve(shot.spot, shot.spin, shot.arc).limited_to(max_speed)
-}
-
 pub fn plan(drill: Drill, max_speed: SpeedLimit? = none) -> Plan {
   claim terminates
   claim result.rows.size == drill.shots.size and result.steps.size == drill.turns.size
@@ -105,7 +100,10 @@ pub fn plan(drill: Drill, max_speed: SpeedLimit? = none) -> Plan {
   }
 
   // A shot is skipped only if it has no setting that's slow enough, and otherwise gets one that is.
-  claim every row in result.rows { is_offered(row.action, solution_for(row.shot, max_speed)) }
+  claim every row in result.rows {
+    solution = solver.solve(row.shot.spot, row.shot.spin, row.shot.arc)
+    is_offered(row.action, solution.limited_to(max_speed))
+  }
 
   claim every step in result.steps {
     if step.action is :throw(setting) {
@@ -127,12 +125,13 @@ pub fn plan(drill: Drill, max_speed: SpeedLimit? = none) -> Plan {
   // No other plan waits less, and that includes every plan without shortcuts.
   claim waits_least(
     result.rows.map(row => row.action),
-    drill.shots.map(shot => solution_for(shot, max_speed)),
+    drill.shots.map(shot => solver.solve(shot.spot, shot.spin, shot.arc).limited_to(max_speed)),
     drill.turns,
     result.steps.map(step => step.due_ms),
   )
 
-  solutions = drill.shots.map(shot => solution_for(shot, max_speed))
+  solutions =
+    drill.shots.map(shot => solver.solve(shot.spot, shot.spin, shot.arc).limited_to(max_speed))
   due_ms = due_times(drill, solutions)
   actions = choose(solutions, drill.turns, due_ms)
   steps = List.filled_by(drill.turns.size, i => {
