@@ -61,27 +61,32 @@ A part has settled once it has been within tolerance for 20 ms. A ball takes 20 
 
 ## What's proved
 
-These are about the simulated machine and ball. `stet prove --list-claims` lists the claims.
+These are about the simulated machine and ball. A setting is the two wheel speeds and three head angles that the plan gives a shot. `stet prove --list-claims` lists the claims.
 
-- **Settling.** A ball only leaves if both wheels and all three angles were within tolerance of its setting after each of the last 20 milliseconds, and 0.4 s has passed since any earlier ball. No motor is driven faster than the table above says, and the wheels slow as each ball passes.
-- **Order, and no dropped shots.** If a drill is accepted, each shot's line becomes one shot, with that line's spot, spin, interval and arc, and no other kind of line break hides a shot in a comment. The shots come up just as if every round were written out: as many, in that order, and with the same rests between them. Each shot has one numbered row in the plan, and a row under that number in the drill's table each time that it comes up. A shot is skipped only if the search found no setting for it, or none that's slow enough, and its row says so. Every other shot is thrown.
-- **The same ball.** A shot has the same setting in every round, and is never thrown on another arc than the one that it names. That a setting really clears the net by its arc's height is only tested.
-- **Warning first.** The drill doesn't start until the plan has been written, and the plan has a line that names each shot with no setting. `--plan` never starts it.
-- **Times and waits.** A ball's time is the last ball's, plus its interval, the rests since and the intervals of the shots skipped since, plus its wait, which is never negative. That's just how long the motors ran, from the pose that the last ball left with to this one's. A ball waits only while the machine isn't ready or the ball would miss. Its row shows its time, and any wait with the part that it was for.
-- **Landings.** From the pose that it really leaves with, every ball, shortcut or not, clears the net and lands on the table, within 10 mm across and 25 mm in depth of its spot. Its row shows that landing to the nearest millimeter. This rests on the two checks below.
-- **The speed limit.** From the pose that it really leaves with, no ball is faster than the limit. A ball that's been slowed lands as close to its spot as any other must, and leaves within tolerance of a setting for its spin. The limit takes away just the settings that would be too fast with both wheels 4 rpm fast. It's the reason for a skip if it takes them all, and a shot that had none anyway keeps its reason. Reading the limit from the command line is only tested.
-- **Settings.** Every setting is within the machine's range, and has the wheel difference and the roll for its spin or for one of its shortcuts. Either way, it gives the ball the same topspin and sidespin. A shortcut never replaces the setting that it came from, or saves a shot that has none. That a speed limit keeps or drops the two together is only tested.
-- **Least waiting.** No other choice of one setting for each line, among those that were found and are slow enough, is forecast to wait less in all than the plan, counting every ball of every round. So no drill is planned to wait longer than it would without shortcuts. The forecast itself is only tested.
-- **Output.** When nothing fails, the output is the plan and the record for the drill that was read and the limit that was given, and the exit code is 1 just if a shot has no setting. If reading or writing fails, it's 2 or 3, and it's always 3 for output that's lost, even the help.
+- **Settling.** A ball only leaves once both wheels and all three angles have been within tolerance of its setting for 20 ms, and 0.4 s has passed since the last ball. No motor is made to change faster than the table above allows, and the wheels slow as each ball passes.
+- **Order.** If a drill is accepted, each shot has the spot, spin, interval and arc of its line. The shots come up just as if every round were written out: as many, in that order, and with the same rests between them. No odd line break can hide a shot in a comment.
+- **No dropped shots.** Each shot has one numbered row in the plan, and a row in the drill's table each time that it comes up. It's thrown, unless the search found no setting for it, or none that's slow enough. Then its row says that it was skipped.
+- **The same ball.** A shot has the same setting in every round. If it names an arc, that's a setting that was found for that arc. How high the ball then passes over the net is only tested.
+- **Warning first.** The drill doesn't start until the plan has been written, and the plan names each shot that will be skipped. `--plan` never starts the drill.
+- **Times and waits.** A ball is due after all the intervals and rests since the last ball, including skipped shots' intervals. It never leaves sooner, and it waits only while the machine isn't ready or the ball would miss. Its row shows when it really left, any wait, and the part that it waited for.
+- **Landings.** Every ball, even one that's been slowed or uses a shortcut, clears the net and lands on the table, within 10 mm across and 25 mm in depth of its spot. Its row shows where, to the nearest millimeter. This holds because of the first two checks in the next section.
+- **The speed limit.** No ball leaves faster than the limit. The limit rules out just the settings that would be too fast with both wheels 4 rpm fast. If that's all of a shot's settings, it's skipped as too fast, and a shot that had none anyway keeps its reason. Reading the limit from the command line, and printing the right words for a reason, are only tested.
+- **Settings and spin.** Every setting is within the machine's range, and has the difference between the wheels and the roll that its spin needs, even under a speed limit. A shortcut gives the same topspin and sidespin. It's only an extra choice, for a shot that has a setting without it.
+- **Least waiting.** Among the settings that were found and are slow enough, no other choice of one for each line is forecast to wait less in all, counting every round. So no drill is planned to wait longer than it would without shortcuts. It's only tested that the forecast matches the real waits, and that a speed limit never keeps a shortcut and rules out the setting that it came from.
+- **Output.** When nothing fails, the tool prints the plan for the drill that it read and then, without `--plan`, the results. The exit code is 1 if the plan skips a shot, and 0 if not. It's 2 or 3 if reading or writing fails, and always 3 if output is lost, even the help.
 - **No hangs.** Planning and running a drill always come to an end, so no shot waits forever.
-- **The parser.** No input can crash it.
+- **The parser.** No drill can crash it, unless memory runs out. It takes `stet release` to prove this one.
 
-The proofs stop at the flight: they take what `fly` says about a pose as the truth, including whether the ball hits the net. They also take the table of spins in src/drill.stet as given. Outside the parser, they don't rule out a panic, and they say nothing about the output of a run that has one.
+The rules above share three gaps:
+
+- They take the physics on trust: the speed and spin that the wheels give a ball, its flight, whether it hits the net, and each spin's direction and roll. Those are only tested.
+- They don't say that any drill is accepted, or that the search finds any setting. That's only tested too.
+- Outside the parser, they don't rule out a crash, and they say nothing about the output of a run that has one.
 
 ## What's checked on every run
 
 - A setting or a shortcut is only used if its flight clears the net and lands on the table, within 1 mm of the spot each way. It also has to stay 1 mm inside the sides and the far end after adding up how far each of the five tolerances would move it. A shot with no such setting is reported and skipped.
-- That margin is an estimate, so each ball's flight is worked out from the machine's real pose before it's let go. One that would miss is held while the motors close in on its setting. No drill that needs this has been found.
+- That margin is an estimate, so each ball's flight is worked out from the real wheel speeds and head angles before it's let go. One that would miss is held while the motors close in on its setting. No drill that needs this has been found.
 - The program stops, and doesn't give a wrong answer, if arithmetic overflows, an index or a number is out of range, a flight lasts a minute, or the planner meets changes that don't nest as repeats do.
 
 It's proved that no setting escapes the first check, and no ball the second.
@@ -89,8 +94,8 @@ It's proved that no setting escapes the first check, and no ball the second.
 ## What's only tested
 
 - The flight and the ball's contact with the net, against plain versions in floats. Neither has been compared with a real ball.
-- The launch that a pose gives, each spin's direction and roll, and that it curves the way that its name says.
-- That the search finds a setting for ordinary shots: up to 60 turns a second, at least 200 mm past the net and 25 mm inside the edges. Beyond those, that it finds shots that were built from a known setting on one of the three arcs. The proofs would still hold if it found none.
+- The speed and spin that the wheels give a ball, each spin's direction and roll, and that it curves the way that its name says.
+- That the search finds a setting for ordinary shots that name no arc: up to 60 turns a second, at least 200 mm past the net and 25 mm inside the edges. Beyond those, that it finds shots that were built from a known setting on one of the three arcs.
 - That a shot with no setting is given the right reason.
 - That the margin is enough, so that a ball at the extremes of the tolerances needn't be held.
 - That each setting offers every shortcut that passes the checks, and that a shortcut flies exactly as its setting does, and so at its speed.
