@@ -1033,6 +1033,20 @@ test "nothing runs if the speed limit is bad or missing" with scenarios {
   })
 }
 
+test "nothing runs if the speed limit is given twice, even if the values agree" with scenarios {
+  args = each(
+    "--max-speed 8 --max-speed 20",
+    "--max-speed 20 --max-speed=8",
+    "--max-speed bad --max-speed 20",
+    "--max-speed=8 --plan --max-speed 8",
+    "--max-speed=8 drill --max-speed=20",
+  )
+  with_tool(() => {
+    expect run_command(args, input: "-500 1150 top:30 2\n")
+      == refusal("--max-speed was given twice (see --help)")
+  })
+}
+
 test "the limit is from 1 to 20, and is written like an interval" with scenarios {
   with_tool(() => {
     expect run_command("--max-speed 20 drill") == run_command("drill")
