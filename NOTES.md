@@ -13,7 +13,7 @@
 7. A shortcut gives the ball the spin that I asked for, and lands it as close to my spot as any other ball must.
 8. No drill is planned to wait longer in all than it would without shortcuts.
 9. A shot's line has the same setting in every round, and is never thrown on another arc than the one that I named.
-10. No ball leaves the machine faster than my limit.
+10. No ball leaves the machine faster than any limit that I gave.
 11. A ball that's been slowed still has my spin, and lands close to my spot.
 
 ## Other rules
@@ -27,7 +27,7 @@
 - "Close to my spot" means within 10 mm across and 25 mm in depth. A ball that has settled but would still miss is held until it wouldn't. That shows as a wait for the wheels, or for the head if the wheels are exactly on their setting, and the plan doesn't forecast it.
 - The tool chooses a ball's speed, by choosing its arc, unless the shot names one. The arcs clear the net by 70, 160 and 250 mm.
 - With `--max-speed`, a setting is slow enough if its ball would leave no faster than the limit with both wheels 4 rpm fast, before any rounding. So a ball that's shown at 7.62 m/s may need a limit of 7.64. The plan chooses among just those settings, even if that adds a wait.
-- The limit is from 1 to 20 m/s, and is written like an interval. It has to be a whole number of hundredths, so `7.120` is accepted and `7.125` isn't. If it's given twice, only the last one is read.
+- The limit is from 1 to 20 m/s, and is written like an interval. It has to be a whole number of hundredths, so `7.120` is accepted and `7.125` isn't.
 - The tool doesn't try other arcs by itself when its three fail, since a lob isn't the ball that the coach had in mind.
 - Each spin has a usual roll, which is 0° for `none`. A setting that's found with that roll, on any arc, offers shortcuts. For `left` or `right`, it's the same setting with the wheels' speeds swapped and the opposite roll. For a ball with no spin, it's the same setting with a roll of -90°, -45°, 45° or 90°. Other spins have none.
 - A shortcut has to pass the same checks as any setting, the margin among them. It never saves a shot that has no setting with its usual roll.

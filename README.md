@@ -41,7 +41,7 @@ Other lines give rounds and rests:
 - `rest SECONDS` adds its time to the next ball's, even across rounds. Rests after the last ball add nothing.
 - A shot's line has one setting for all its rounds. Two lines that read alike are planned separately.
 
-`--max-speed SPEED` lets no ball leave faster than SPEED, which is from 1 to 20 m/s with up to two decimals. The plan then only uses settings that would keep to it with both wheels 4 rpm fast. So a fast shot goes over on a slower arc, to the same spot with the same spin, even if that adds a wait. It's skipped if no arc is slow enough, or if it names one that isn't.
+`--max-speed SPEED` lets no ball leave faster than SPEED, which is from 1 to 20 m/s with up to two decimals. The plan then only uses settings that would keep to it with both wheels 4 rpm fast. So a fast shot goes over on a slower arc, to the same spot with the same spin, even if that adds a wait. It's skipped if no arc is slow enough, or if it names one that isn't. If `--max-speed` is given more than once, nothing runs, even if the values agree.
 
 The plan has a row for each shot's line, and the drill's table has one each time that it comes up, under the same number. If the drill has a repeat, the plan's `times` is how often that is, and the drill's `round` gives the rounds from the outermost in, as in `2.13`.
 

@@ -164,7 +164,8 @@ fn main() -> u8 {
   claim if result <= 1 { print returned _ }
   claim if print failed _ { result == 3 }
 
-  options = cli.read<Options>("drill-robot", prints_help: false) catch e {
+  // A later option mustn't replace a speed limit that a script put first.
+  options = cli.read<Options>("drill-robot", reject_repeats: true, prints_help: false) catch e {
     if e.reason is not :help { return cli.report(e) }
     print_help(e.help) catch failure { return report_failure(failure) }
     return 0
