@@ -1,9 +1,12 @@
-// The records here are made by hand, so that every figure in the output can be worked out by hand.
+import random
 import ./court { Spot }
 import ./drill { Spin, Turn }
 import ./flight { Crossing, Flight }
-import ./pose { Pose }
+import ./float_model { plain_flight }
+import ./pose { Pose, SpeedLimit }
+import ./samples
 
+// These records are made by hand, so that every figure in the output can be worked out by hand.
 const shot = Shot {
   spot: Spot { across_mm: -100, depth_mm: 900 },
   spin: Spin { kind: :top_left, turns_per_second: 10 },
@@ -60,4 +63,60 @@ test "a plan gives the reason for each shot that has no setting" {
     "No setting for shot 3: the spot is so near an edge that the ball might miss the table.",
     "No setting for shot 4: the ball would be faster than the speed limit.",
   ]
+}
+
+// Short, slow balls and deep, fast ones that need little time between them, and some skipped shots.
+fn crowded_shot(edit rng: random.Rng) -> Text {
+  (depth_mm, arc) = match rng.below(7) {
+    0 => (50, "")
+    1..=3 => (240 + rng.below(150), ["high", "medium"][rng.below(2)])
+    else => (500 + rng.below(400), ["low", ""][rng.below(2)])
+  }
+
+  "{rng.below(601) - 300} {depth_mm} top:{25 + rng.below(10)} {Seconds.units(rng.below(650))} {arc}"
+}
+
+// Runs the drill, and returns the least time between the landings of each shot and each one that's
+// thrown just before it, by their numbers.
+fn least_gaps_ms(plan: Plan) -> Map<(Int, Int), F64> {
+  air_ms = plan.rows.map(row => {
+    :throw(setting) = row.action else return none
+    some(1000.0 * plain_flight(setting.pose.launch()).seconds)
+  })
+
+  landings = session.run(plan).filter_map(entry => {
+    some((entry.turn.shot + 1, F64(entry.at_ms) + (try air_ms[entry.turn.shot])))
+  })
+
+  var gaps = Map<(Int, Int), F64>()
+  for i in 1..landings.size {
+    edit least = gaps.get_or_insert((landings[i].0, landings[i - 1].0), F64.infinity())
+    least = min(least, landings[i].1 - landings[i - 1].1)
+  }
+
+  gaps
+}
+
+test "a plan ends with just the pairs of balls that land too close, once each and in order" (
+  seed: u32,
+) {
+  set_time_limit(120s)
+  var rng = random.new(seed)
+  lines = List.filled_by(12, _ => crowded_shot(edit rng))
+  max_speed: SpeedLimit? = if rng.below(3) == 0 { 8 } else { none }
+  plan = planner.plan(drill.parse(samples.with_repeats(lines, edit rng).text()), max_speed)
+  printed = plan_text(plan)
+  warnings = printed.lines()[first_row + lines.size..].filter(line => not line.is_empty())
+
+  gaps = least_gaps_ms(plan)
+  var expected = List<Text>()
+  for pair in gaps.keys().sorted() {
+    line = "Shot {pair.0} lands less than 0.2 s after shot {pair.1}."
+
+    // Within 5 ms of 0.2 s, it may go either way.
+    if gaps[pair] < 195.0 or (gaps[pair] <= 205.0 and warnings.has(line)) { expected.push(line) }
+  }
+
+  expect warnings[plan.rows.count(row => row.action is :skip(_))..].join("\n")
+    == expected.join("\n")
 }
