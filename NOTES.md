@@ -15,13 +15,14 @@
 9. A shot's line has the same setting in every round, and is never thrown on another arc than the one that I named.
 10. No ball leaves the machine faster than any limit that I gave.
 11. A ball that's been slowed still has my spin, and lands close to my spot.
+12. Before the drill starts, I'm warned of just those balls that are planned to land too soon after the last.
 
 ## Other rules
 - The other shots run when one has no setting.
 - A skipped shot keeps its interval. A ball is due after its own interval plus all the rests and the intervals of all the shots skipped since the last ball, or since the start, even across rounds. The machine has all of that time to get ready.
 - The summary's time is the last ball's, so skipped shots and rests at the end add nothing.
 - A drill doesn't catch up after a wait. Each interval counts from when the last ball really left.
-- Intervals are between releases, so two balls may land closer together than that.
+- Intervals are between releases, so two balls may land closer together than that. The plan doesn't choose its settings to keep landings apart.
 - The machine starts at rest, so the first ball waits if its interval is too short for the wheels to spin up.
 - A wait is blamed on the part that was ready last. In a tie, the wheels come before the head, and the head before the feeder.
 - "Close to my spot" means within 10 mm across and 25 mm in depth. A ball that has settled but would still miss is held until it wouldn't. That shows as a wait for the wheels, or for the head if the wheels are exactly on their setting, and the plan doesn't forecast it.

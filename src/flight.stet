@@ -14,11 +14,12 @@ pub const meter = 1000 * millimeter
 pub const head = Vector { x: 0, y: -court.half_length_mm * millimeter, z: 280 * millimeter }
 
 const gravity = 9_810_000
-const step_time = one / 128  // in seconds
+const steps_per_second = 128
+const step_time = one / steps_per_second  // in seconds
 
 // This is a minute. The fastest launch has the energy to rise 46 m, and no ball can glide that
 // long.
-const max_steps = 60 * 128
+const max_steps = 60 * steps_per_second
 
 // The air's density times the ball's cross-section, over twice the ball's mass, is 0.279 a meter.
 const air_per_meter = one * 279 / 1000
@@ -39,9 +40,9 @@ pub data Crossing {
   hits_net: Bool,
 }
 
-// Where the ball comes down to the table's height if nothing is in its way, and how it passed the
-// net, which is none if it fell short.
-pub data Flight { across: Int, depth: Int, crossing: Crossing? }
+// Where the ball comes down to the table's height if nothing is in its way, how long that takes,
+// and how it passed the net, which is none if it fell short.
+pub data Flight { across: Int, depth: Int, air_ms: Int, crossing: Crossing? }
 
 data Ball { position: Vector, velocity: Vector }
 
@@ -53,15 +54,17 @@ pub fn fly(launch: Launch) -> Flight {
   var ball = Ball { position: head, velocity: forward.scaled(launch.speed) }
   var crossing: Crossing? = none
 
-  for _ in 0..max_steps {
+  for steps in 0..max_steps {
     next = ball.after_step(axis, launch.spin_speed)
     if ball.position.y < 0 and next.position.y >= 0 {
       crossing = ball.toward(next, -ball.position.y, next.position.y - ball.position.y).crossing()
     }
 
     if next.position.z <= 0 {
-      landed = ball.toward(next, ball.position.z, ball.position.z - next.position.z).position
-      return Flight { across: landed.x, depth: landed.y, crossing }
+      fall = ball.position.z - next.position.z
+      landed = ball.toward(next, ball.position.z, fall).position
+      air_ms = (1000 * steps + 1000 * ball.position.z / fall) / steps_per_second
+      return Flight { across: landed.x, depth: landed.y, air_ms, crossing }
     }
 
     ball = next

@@ -18,6 +18,7 @@ test "fixed point agrees with a plain version in floats" {
   flight = fly(launch)
   plain = plain_flight(launch)
   expect is_within_3_mm(flight.across, plain.across) and is_within_3_mm(flight.depth, plain.depth)
+  expect (F64(flight.air_ms) - 1000.0 * plain.seconds).abs() < 1.5
   expect (flight.crossing is none) == (plain.clearance is none)
   if flight.crossing is some(crossing) and plain.clearance is some(clearance) {
     expect is_within_3_mm(crossing.clearance, clearance)

@@ -4,10 +4,11 @@
 // time that a change of spin takes depends on the arcs on both sides of it. It depends on shortcuts
 // in the same way, since they give the same ball from another roll of the head.
 
-part tallied
+part close_landings, tallied
 
 import ./cheapest { Change, Tally }
 import ./drill { Drill, Shot, Turn }
+import ./flight { fly }
 import ./machine { Millis }
 import ./pose { Pose, SpeedLimit, has_room_under }
 import ./solver { Obstacle, Setting, Solution }
@@ -24,7 +25,7 @@ pub data Row { shot: Shot, action: Action, forecast: Forecast }
 // A turn is due this long after the last ball, or after the start if there was none.
 pub data Step { turn: Turn, shot: Shot, due_ms: Millis, action: Action }
 
-pub data Plan { rows: List<Row>, steps: List<Step> }
+pub data Plan { rows: List<Row>, steps: List<Step>, close_landings: List<CloseLanding> }
 
 pub fn Plan.has_repeat(self) -> Bool { @steps.any(step => step.turn.is_in_repeat()) }
 
@@ -146,7 +147,7 @@ pub fn plan(drill: Drill, max_speed: SpeedLimit? = none) -> Plan {
     forecast: forecasts[i],
   })
 
-  Plan { rows, steps }
+  Plan { rows, steps, close_landings: find_close_landings(steps, actions) }
 }
 
 // A shot with no setting passes its time on to the next one.

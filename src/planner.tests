@@ -213,3 +213,24 @@ test "lines that read alike are planned separately, but one line's rounds aren't
   expect arcs_for(round.repeat(2)) == [:high, :low, :low, :low, :low, :low]
   expect arcs_for("repeat 2\n{round}end") == [:high, :low, :low, :high, :low, :low]
 }
+
+fn close_landings_in(text: Str) -> List<(Int, Int)> {
+  plan(drill.parse(text)).close_landings.map(close => (close.shot + 1, close.after + 1))
+}
+
+test "a ball is compared with the last one of the round before, if there is one" {
+  round = "0 700 top:30 0.5 low\n0 300 top:30 2 high\n"
+  expect close_landings_in("repeat 1\n{round}end") == []
+  expect close_landings_in("repeat 2\n{round}end") == [(1, 2)]
+  expect close_landings_in("repeat 2\n{round}rest 0.1\nend") == []
+  expect close_landings_in("repeat 2\nrepeat 2\n{round}end\nrest 30\nend") == [(1, 2)]
+}
+
+test "a ball that lands well before the last one is too close as well" {
+  // No drill is known to do this, so the first ball is a lob that's in the air for over a second.
+  lob = Pose { top: 3_000_000, bottom: 3_000_000, pan: 0, tilt: 55_000, roll: 0 }
+  actions = [lob, Pose { ..lob, tilt: 0 }].map(pose => Action.throw(Setting { arc: :high, pose }))
+  steps = plan(drill.parse("0 900 none 2\n0 900 none 0")).steps
+    .map(step => Step { ..step, action: actions[step.turn.shot] })
+  expect find_close_landings(steps, actions) == [CloseLanding { shot: 1, after: 0 }]
+}

@@ -3,7 +3,7 @@
 import ./drill { Seconds, Shot, Turn }
 import ./fixed { Vector, degree }
 import ./flight { is_in_play, meter, millimeter }
-import ./planner { Forecast, Plan, Row }
+import ./planner { CloseLanding, Forecast, Plan, Row }
 import ./machine
 import ./pose { rpm }
 import ./session { Entry, Throw }
@@ -91,6 +91,8 @@ pub fn plan_text(plan: Plan) -> Text {
     if row.action is :skip(obstacle) { warnings.add(warning(i + 1, row.shot, obstacle)) }
   }
 
+  for close in plan.close_landings { warnings.add(landing_warning(close)) }
+
   columns = with_second(plan_columns, Column { title: "times" }, has_repeat)
   section("Plan for {plan.rows.size.with_noun("shot")}", columns, rows, warnings)
 }
@@ -100,6 +102,10 @@ fn warning(number: Int, shot: Shot, obstacle: Obstacle) -> Text {
     == "No setting for shot " + signed_decimal(number) + ": " + obstacle.reason(shot.arc) + ".\n"
 
   "No setting for shot {number}: {obstacle.reason(shot.arc)}.\n"
+}
+
+fn landing_warning(close: CloseLanding) -> Text {
+  "Shot {close.shot + 1} lands less than 0.2 s after shot {close.after + 1}.\n"
 }
 
 fn plan_row(number: Int, row: Row, has_repeat: Bool) -> List<Text> {

@@ -19,7 +19,7 @@ const shot_pose = Pose { top: 2_400_499, bottom: 1_599_501, pan: -1234, tilt: 99
 // The ball lands 3 mm to the right of its spot, and 4 mm short.
 fn thrown(at_ms: Int, wait_ms: Int) -> Entry {
   crossing = Crossing { clearance: 70_000, hits_net: false }
-  landing = Flight { across: -97_000, depth: 896_000, crossing }
+  landing = Flight { across: -97_000, depth: 896_000, air_ms: 400, crossing }
   throw = Throw { pose: shot_pose, flight: landing, wait_ms, slowest: :feeder }
   Entry { turn, shot, at_ms, outcome: :thrown(throw) }
 }
@@ -56,7 +56,7 @@ test planned_row {
 
 test "a plan gives the reason for each shot that has no setting" {
   rows = Obstacle.all.map(obstacle => Row { shot, action: :skip(obstacle), forecast: Forecast {} })
-  expect plan_text(Plan { rows, steps: [] }).lines()[8..] == [
+  expect plan_text(Plan { rows, steps: [], close_landings: [] }).lines()[8..] == [
     "",
     "No setting for shot 1: the wheels can't run fast enough for this much spin on any of the three arcs.",
     "No setting for shot 2: none of the three arcs over the net comes down there.",

@@ -1,6 +1,6 @@
 fn landing(across_mm: Int, depth_mm: Int) -> Flight {
   crossing = flight.Crossing { clearance: 70 * millimeter, hits_net: false }
-  Flight { across: across_mm * millimeter, depth: depth_mm * millimeter, crossing }
+  Flight { across: across_mm * millimeter, depth: depth_mm * millimeter, air_ms: 400, crossing }
 }
 
 test "the corners, the center line and balls that share a place" {
