@@ -1,6 +1,6 @@
 import random
 import ./court { Spot }
-import ./drill { Spin, Turn }
+import ./drill { Spin, SpinKind, Turn }
 import ./flight { Crossing, Flight }
 import ./float_model { plain_flight }
 import ./pose { Pose, SpeedLimit }
@@ -119,4 +119,24 @@ test "a plan ends with just the pairs of balls that land too close, once each an
 
   expect warnings[plan.rows.count(row => row.action is :skip(_))..].join("\n")
     == expected.join("\n")
+}
+
+test "a skipped shot is told to try just the arcs on which its line is thrown" (seed: u32) {
+  var rng = random.new(seed)
+  for _ in 0..10 {
+    spin = "{SpinKind.all[rng.below(8)].word}:{rng.below(100)}"
+    line = "{rng.below(1525) - 762} {rng.below(1371)} {spin} 1"
+    max_speed = if rng.below(2) == 0 { some(SpeedLimit.units(400 + rng.below(600))) } else { none }
+    thrown_on = ["low", "medium", "high"].filter(arc => {
+      session.run(planner.plan(drill.parse("{line} {arc}"), max_speed))[0].outcome is :thrown(_)
+    })
+
+    advice: Text = if thrown_on.is_empty() { "" } else { " Try {thrown_on.join(" or ")}." }
+    for arc in ["", "low", "medium", "high"] {
+      plan = planner.plan(drill.parse("{line} {arc}"), max_speed)
+      :skip(obstacle) = plan.rows[0].action else continue
+      expect plan_text(plan).lines().last()
+        == "No setting for shot 1: {obstacle.reason(plan.rows[0].shot.arc)}.{advice}"
+    }
+  }
 }
