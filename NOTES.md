@@ -16,6 +16,7 @@
 10. No ball leaves the machine faster than any limit that I gave.
 11. A ball that's been slowed still has my spin, and lands close to my spot.
 12. Before the drill starts, I'm warned of just those balls that are planned to land too soon after the last.
+13. The arcs that I'm told to try are just those on which that shot would be thrown.
 
 ## Other rules
 - The other shots run when one has no setting.

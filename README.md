@@ -47,6 +47,8 @@ The plan has a row for each shot's line, and the drill's table has one each time
 
 In the plan, `top`, `bottom` and `roll` are what's really used, shortcut or not. `change` is how long the machine needs to get ready for a shot, and `wait` is how much longer that is than the shot's interval, with any rests and skipped shots' intervals just before it. Each is the longest over the shot's rounds. On the map, `o` is one ball, a digit is that many, and `*` is ten or more.
 
+Under the plan's table, a `No setting` line gives the reason for each skipped shot. It ends with any other arcs on which that line would be thrown under the same speed limit, lowest first, as in `Try medium or high.` The shot is still skipped.
+
 After any `No setting` lines, the plan warns of each ball that's planned to land less than 0.2 s after the one thrown just before it, or even before that one:
 
     Shot 2 lands less than 0.2 s after shot 1.

@@ -7,7 +7,7 @@
 part close_landings, tallied
 
 import ./cheapest { Change, Tally }
-import ./drill { Drill, Shot, Turn }
+import ./drill { Arc, Drill, Shot, Turn }
 import ./flight { fly }
 import ./machine { Millis }
 import ./pose { Pose, SpeedLimit, has_room_under }
@@ -19,8 +19,8 @@ pub type Action = throw(Setting) | skip(Obstacle)
 // leaves exactly on its setting.
 pub data Forecast { times: Size = 0, change_ms: Int = 0, wait_ms: Int = 0 }
 
-// What's done with a shot, in all of its turns.
-pub data Row { shot: Shot, action: Action, forecast: Forecast }
+// What's done with a shot, in all of its turns. Only one that's skipped has any arcs to try.
+pub data Row { shot: Shot, action: Action, forecast: Forecast, arcs_to_try: List<Arc> = [] }
 
 // A turn is due this long after the last ball, or after the start if there was none.
 pub data Step { turn: Turn, shot: Shot, due_ms: Millis, action: Action }
@@ -145,9 +145,19 @@ pub fn plan(drill: Drill, max_speed: SpeedLimit? = none) -> Plan {
     shot: drill.shots[i],
     action: actions[i],
     forecast: forecasts[i],
+    arcs_to_try: if actions[i] is :skip(_) { other_arcs(drill.shots[i], max_speed) } else { [] },
   })
 
   Plan { rows, steps, close_landings: find_close_landings(steps, actions) }
+}
+
+// Returns the arcs that a shot hasn't been tried on and would be thrown on, lowest first. One that
+// names no arc has been tried on them all.
+fn other_arcs(shot: Shot, max_speed: SpeedLimit?) -> List<Arc> {
+  named = shot.arc else return []
+  Arc.all.filter(arc => {
+    arc != named and solver.solve(shot.spot, shot.spin, arc).limited_to(max_speed) is :found(_)
+  })
 }
 
 // A shot with no setting passes its time on to the next one.

@@ -1,6 +1,6 @@
 import random
 import ./court { Spot }
-import ./drill { Arc, Spin, SpinKind }
+import ./drill { Spin, SpinKind }
 import ./machine { Machine }
 import ./samples
 

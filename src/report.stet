@@ -1,6 +1,6 @@
 // Writes a plan and a finished drill as tables for the coach.
 
-import ./drill { Seconds, Shot, Turn }
+import ./drill { Arc, Seconds, Shot, Turn }
 import ./fixed { Vector, degree }
 import ./flight { is_in_play, meter, millimeter }
 import ./planner { CloseLanding, Forecast, Plan, Row }
@@ -81,14 +81,14 @@ pub fn plan_text(plan: Plan) -> Text {
   }
 
   claim every i, row in plan.rows {
-    if row.action is :skip(obstacle) { result.contains(warning(i + 1, row.shot, obstacle)) }
+    if row.action is :skip(obstacle) { result.contains(skip_warning(i + 1, row, obstacle)) }
   }
 
   has_repeat = plan.has_repeat()
   rows = List.filled_by(plan.rows.size, i => plan_row(i + 1, plan.rows[i], has_repeat))
   var warnings = ""
   for i, row in plan.rows {
-    if row.action is :skip(obstacle) { warnings.add(warning(i + 1, row.shot, obstacle)) }
+    if row.action is :skip(obstacle) { warnings.add(skip_warning(i + 1, row, obstacle)) }
   }
 
   for close in plan.close_landings { warnings.add(landing_warning(close)) }
@@ -97,11 +97,21 @@ pub fn plan_text(plan: Plan) -> Text {
   section("Plan for {plan.rows.size.with_noun("shot")}", columns, rows, warnings)
 }
 
-fn warning(number: Int, shot: Shot, obstacle: Obstacle) -> Text {
+fn skip_warning(number: Int, row: Row, obstacle: Obstacle) -> Text {
   claim result
-    == "No setting for shot " + signed_decimal(number) + ": " + obstacle.reason(shot.arc) + ".\n"
+    == "No setting for shot "
+      + signed_decimal(number)
+      + ": "
+      + obstacle.reason(row.shot.arc)
+      + "."
+      + advice(row.arcs_to_try)
+      + "\n"
 
-  "No setting for shot {number}: {obstacle.reason(shot.arc)}.\n"
+  "No setting for shot {number}: {obstacle.reason(row.shot.arc)}.{advice(row.arcs_to_try)}\n"
+}
+
+fn advice(arcs: [Arc]) -> Text {
+  if arcs.is_empty() { "" } else { " Try {arcs.map(arc => arc.name).join(" or ")}." }
 }
 
 fn landing_warning(close: CloseLanding) -> Text {

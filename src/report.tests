@@ -131,12 +131,12 @@ test "a skipped shot is told to try just the arcs on which its line is thrown" (
       session.run(planner.plan(drill.parse("{line} {arc}"), max_speed))[0].outcome is :thrown(_)
     })
 
-    advice: Text = if thrown_on.is_empty() { "" } else { " Try {thrown_on.join(" or ")}." }
+    ending: Text = if thrown_on.is_empty() { "" } else { " Try {thrown_on.join(" or ")}." }
     for arc in ["", "low", "medium", "high"] {
       plan = planner.plan(drill.parse("{line} {arc}"), max_speed)
       :skip(obstacle) = plan.rows[0].action else continue
       expect plan_text(plan).lines().last()
-        == "No setting for shot 1: {obstacle.reason(plan.rows[0].shot.arc)}.{advice}"
+        == "No setting for shot 1: {obstacle.reason(plan.rows[0].shot.arc)}.{ending}"
     }
   }
 }
