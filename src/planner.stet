@@ -123,6 +123,8 @@ pub fn plan(drill: Drill, max_speed: SpeedLimit? = none) -> Plan {
     }
   }
 
+  claim are_close_landings(result.close_landings, result.steps)
+
   // No other plan waits less, and that includes every plan without shortcuts.
   claim waits_least(
     result.rows.map(row => row.action),
