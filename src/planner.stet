@@ -86,6 +86,10 @@ spec fn waits_least(
   }
 }
 
+spec fn are_rising(arcs: [Arc]) -> Bool {
+  every i in 1..arcs.size { arcs[i - 1].clearance_mm < arcs[i].clearance_mm }
+}
+
 pub fn plan(drill: Drill, max_speed: SpeedLimit? = none) -> Plan {
   claim terminates
   claim result.rows.size == drill.shots.size and result.steps.size == drill.turns.size
@@ -123,6 +127,18 @@ pub fn plan(drill: Drill, max_speed: SpeedLimit? = none) -> Plan {
     }
   }
 
+  // A skipped shot's arcs to try are just those that it could name and be thrown on, lowest first.
+  claim every row in result.rows {
+    if row.action is :skip(_) {
+      every arc: Arc {
+        if solver.solve(row.shot.spot, row.shot.spin, arc) returns solution {
+          row.arcs_to_try.has(arc) == (solution.limited_to(max_speed) is :found(_))
+        }
+      }
+    }
+  }
+
+  claim every row in result.rows { are_rising(row.arcs_to_try) }
   claim are_close_landings(result.close_landings, result.steps)
 
   // No other plan waits less, and that includes every plan without shortcuts.
@@ -153,9 +169,19 @@ pub fn plan(drill: Drill, max_speed: SpeedLimit? = none) -> Plan {
   Plan { rows, steps, close_landings: find_close_landings(steps, actions) }
 }
 
-// Returns the arcs that a shot hasn't been tried on and would be thrown on, lowest first. One that
-// names no arc has been tried on them all.
+// Returns the arcs on which a skipped shot would be thrown.
 fn other_arcs(shot: Shot, max_speed: SpeedLimit?) -> List<Arc> {
+  claim every arc: Arc {
+    if solver.solve(shot.spot, shot.spin, shot.arc) returns tried
+        and solver.solve(shot.spot, shot.spin, arc) returns other {
+      if tried.limited_to(max_speed) is :not_found(_) {
+        result.has(arc) == (other.limited_to(max_speed) is :found(_))
+      }
+    }
+  } by {
+    solver.naming_saves_no_shot(shot.spot, shot.spin, arc, max_speed)
+  }
+
   named = shot.arc else return []
   Arc.all.filter(arc => {
     arc != named and solver.solve(shot.spot, shot.spin, arc).limited_to(max_speed) is :found(_)

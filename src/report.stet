@@ -37,7 +37,7 @@ fn section(title: Str, columns: [Column], rows: List<List<Text>>, more: Str) -> 
   proved require not title.has('\n') and every row in rows { fits_on_a_line(row) }
   claim ends_rows_at(result, first_row + rows.size)
   claim every i, row in rows { shows(result.parts('\n')[first_row + i], row) }
-  claim result.ends_with(more)
+  claim result.ends_with(more) and follows_rows(result, first_row + rows.size, more)
 
   heading: List<List<Text>> = [
     columns.map(column => column.title),
@@ -51,6 +51,12 @@ fn section(title: Str, columns: [Column], rows: List<List<Text>>, more: Str) -> 
 
 // Whether this line of a text is blank, so that no further row follows.
 spec fn ends_rows_at(text: [u8], line: Int) -> Bool { text.parts('\n').get(line) == "" }
+
+// Whether there's just this much more after that blank line.
+spec fn follows_rows(text: [u8], line: Int, more: [u8]) -> Bool {
+  0 <= line < text.parts('\n').size
+    and text.parts('\n')[line + 1..] == if more.size == 0 { [] } else { more.parts('\n') }
+}
 
 // Each table has one more column after `shot` if the drill has a repeat.
 fn with_second<T: Copy>(take items: List<T>, take extra: T, has_repeat: Bool) -> List<T> {
@@ -73,6 +79,25 @@ const plan_columns: List<Column> = [
   Column { title: "wait", unit: "s" },
 ]
 
+spec fn skip_lines(rows: [Row]) -> [u8] {
+  row = rows.last() else return []
+  skip_lines(rows[..rows.size - 1])
+    + if row.action is :skip(obstacle) { skip_line(rows.size, row, obstacle) } else { [] }
+}
+
+spec fn skip_line(number: Int, row: Row, obstacle: Obstacle) -> [u8] {
+  reason = obstacle.reason(row.shot.arc).bytes + "." + advice(row.arcs_to_try)
+  "No setting for shot " + signed_decimal(number) + ": " + reason + "\n"
+}
+
+spec fn landing_line(close: CloseLanding) -> [u8] {
+  "Shot "
+    + signed_decimal(close.shot + 1)
+    + " lands less than 0.2 s after shot "
+    + signed_decimal(close.after + 1)
+    + ".\n"
+}
+
 pub fn plan_text(plan: Plan) -> Text {
   // Each shot has one row, in order.
   claim ends_rows_at(result, first_row + plan.rows.size)
@@ -84,28 +109,36 @@ pub fn plan_text(plan: Plan) -> Text {
     if row.action is :skip(obstacle) { result.contains(skip_warning(i + 1, row, obstacle)) }
   }
 
+  // Below the table are the skipped shots, then the close landings, and nothing else.
+  claim follows_rows(
+    result,
+    first_row + plan.rows.size,
+    skip_lines(plan.rows) + plan.close_landings.flat_map(close => landing_line(close)),
+  )
+
   has_repeat = plan.has_repeat()
   rows = List.filled_by(plan.rows.size, i => plan_row(i + 1, plan.rows[i], has_repeat))
   var warnings = ""
   for i, row in plan.rows {
+    invariant warnings == skip_lines(plan.rows[..i])
+
+    prove plan.rows[..i + 1][..i] == plan.rows[..i]
     if row.action is :skip(obstacle) { warnings.add(skip_warning(i + 1, row, obstacle)) }
   }
 
-  for close in plan.close_landings { warnings.add(landing_warning(close)) }
+  for done, close in plan.close_landings {
+    invariant warnings
+      == skip_lines(plan.rows) + plan.close_landings[..done].flat_map(each => landing_line(each))
+
+    warnings.add(landing_warning(close))
+  }
 
   columns = with_second(plan_columns, Column { title: "times" }, has_repeat)
   section("Plan for {plan.rows.size.with_noun("shot")}", columns, rows, warnings)
 }
 
 fn skip_warning(number: Int, row: Row, obstacle: Obstacle) -> Text {
-  claim result
-    == "No setting for shot "
-      + signed_decimal(number)
-      + ": "
-      + obstacle.reason(row.shot.arc)
-      + "."
-      + advice(row.arcs_to_try)
-      + "\n"
+  claim result == skip_line(number, row, obstacle)
 
   "No setting for shot {number}: {obstacle.reason(row.shot.arc)}.{advice(row.arcs_to_try)}\n"
 }
@@ -115,6 +148,8 @@ fn advice(arcs: [Arc]) -> Text {
 }
 
 fn landing_warning(close: CloseLanding) -> Text {
+  claim result == landing_line(close)
+
   "Shot {close.shot + 1} lands less than 0.2 s after shot {close.after + 1}.\n"
 }
 

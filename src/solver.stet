@@ -87,6 +87,12 @@ spec fn keeps_margin(pose: Pose) -> Bool {
     and flown.depth + nudged.sum(other => (other.depth - flown.depth).abs()) <= 1_369_000
 }
 
+// Whether this is the setting that the search finds on its arc, or a usable shortcut to that one.
+spec fn is_found(setting: Setting, spot: Spot, spin: Spin) -> Bool {
+  solve_arc(spot, spin, setting.arc) returns pose
+    and with_shortcuts(Setting { arc: setting.arc, pose }, spot, spin).has(setting)
+}
+
 // Tries all three arcs, or just the one that's named.
 pub fn solve(spot: Spot, spin: Spin, named_arc: Arc? = none) -> Solution {
   claim if result is :found(settings) {
@@ -108,6 +114,12 @@ pub fn solve(spot: Spot, spin: Spin, named_arc: Arc? = none) -> Solution {
     }
   }
 
+  // An arc offers the same settings whether or not it's named.
+  claim every setting: Setting {
+    (result is :found(settings) and settings.has(setting))
+      == ((named_arc is none or named_arc == setting.arc) and is_found(setting, spot, spin))
+  }
+
   claim if result is :found(settings) { settings[0].pose.roll == usual_roll(spin) }
 
   var settings = List<Setting>(), obstacle = Obstacle.out_of_reach
@@ -116,6 +128,13 @@ pub fn solve(spot: Spot, spin: Spin, named_arc: Arc? = none) -> Solution {
       if (named_arc is none or named_arc == tried) and solve_arc(spot, spin, tried) returns found {
         settings.has(Setting { arc: tried, pose: found })
       }
+    }
+
+    invariant every setting: Setting {
+      settings.has(setting)
+        == (Int(setting.arc) < done
+          and (named_arc is none or named_arc == setting.arc)
+          and is_found(setting, spot, spin))
     }
 
     invariant every setting in settings { delivers(setting.pose, spot, spin) }
@@ -152,6 +171,29 @@ pub fn Solution.limited_to(take self, max_speed: SpeedLimit?) -> Solution {
   :found(settings) = self else return self
   slow = settings.filter(setting => setting.pose.is_slow_enough(limit))
   if slow.is_empty() { :not_found(:too_fast) } else { :found(slow) }
+}
+
+// A shot that's skipped with no arc named would be skipped on each of them.
+pub proof fn naming_saves_no_shot(spot: Spot, spin: Spin, arc: Arc, max_speed: SpeedLimit?) {
+  claim if solve(spot, spin) returns unnamed and solve(spot, spin, arc) returns named {
+    if unnamed.limited_to(max_speed) is :not_found(_) {
+      named.limited_to(max_speed) is :not_found(_)
+    }
+  }
+
+  if solve(spot, spin) returns unnamed {
+    if solve(spot, spin, arc) returns named {
+      if named.limited_to(max_speed) is :found(kept) {
+        prove kept.size > 0
+        setting = kept[0]
+        prove kept.has(setting)
+        prove named is :found(settings) and settings.has(setting)
+        prove unnamed is :found(settings) and settings.has(setting)
+        prove if max_speed is some(limit) { has_room_under(setting.pose, limit) }
+        prove unnamed.limited_to(max_speed) is :found(_)
+      }
+    }
+  }
 }
 
 fn solve_arc(spot: Spot, spin: Spin, arc: Arc) -> Pose {
