@@ -120,8 +120,10 @@ pub fn plan_text(plan: Plan) -> Text {
   rows = List.filled_by(plan.rows.size, i => plan_row(i + 1, plan.rows[i], has_repeat))
   var warnings = ""
   for i, row in plan.rows {
+    // The proof needs a long search without this.
     invariant warnings == skip_lines(plan.rows[..i])
 
+    // skip_lines works back from the last row.
     prove plan.rows[..i + 1][..i] == plan.rows[..i]
     if row.action is :skip(obstacle) { warnings.add(skip_warning(i + 1, row, obstacle)) }
   }

@@ -184,13 +184,9 @@ pub proof fn naming_saves_no_shot(spot: Spot, spin: Spin, arc: Arc, max_speed: S
   if solve(spot, spin) returns unnamed {
     if solve(spot, spin, arc) returns named {
       if named.limited_to(max_speed) is :found(kept) {
-        prove kept.size > 0
         setting = kept[0]
         prove kept.has(setting)
-        prove named is :found(settings) and settings.has(setting)
         prove unnamed is :found(settings) and settings.has(setting)
-        prove if max_speed is some(limit) { has_room_under(setting.pose, limit) }
-        prove unnamed.limited_to(max_speed) is :found(_)
       }
     }
   }
