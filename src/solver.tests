@@ -1,6 +1,7 @@
 import random
 import ./court { Across, Depth }
 import ./drill { SpinKind }
+import ./float_model { plain_flight }
 import ./search { Aim }
 
 fn obstacle_for(
@@ -331,4 +332,14 @@ test arcs_or_reason {
   "762 900 none 1", 1             => "the spot is so near an edge that the ball might miss the table"
   "0 130 none 1", 3               => "the ball would be faster than the speed limit"
   "0 130 none 1 high", 3          => "the high arc doesn't come down there"
+}
+
+// Two of these errors, and a millisecond in a forecast wait, make up the 5 ms that a warning
+// allows.
+test "a setting's time in the air is right to 2 ms" (spot: Spot, kind: SpinKind, rate: u8) {
+  :found(settings) = solve(spot, Spin { kind, turns_per_second: rate / 2 }) else return
+  for setting in settings {
+    launch = setting.pose.launch()
+    expect (F64(fly(launch).air_ms) - 1000.0 * plain_flight(launch).seconds).abs() < 2.0
+  }
 }

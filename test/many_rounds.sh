@@ -46,6 +46,23 @@ run_drill fast
 run_drill fast --max-speed 8
 [ "$(balls_above 8)" -eq 0 ] || { echo "a ball was faster than the limit"; exit 1; }
 
+# Every other ball lands too soon. That's one pair of shots in a repeat, and 50,000 if written out.
+pair='0 300 top:30 2 high
+0 700 top:30 0.5 low'
+expect_close_pairs() {
+  awk -v count="$1" 'BEGIN {
+    for (i = 1; i <= count; i++) print "Shot " 2 * i " lands less than 0.2 s after shot " 2 * i - 1 "."
+  }' > expected
+  grep '^Shot ' out | cmp - expected
+}
+
+printf 'repeat 50\nrepeat 1000\n%s\nend\nend\n' "$pair" > close
+run_drill close
+expect_close_pairs 1
+yes "$pair" | head -100000 > close
+run_drill close
+expect_close_pairs 50000
+
 # Balls with no spin have the most settings, and each of these lines has to be solved by itself.
 spinless() {
   awk -v count="$1" 'BEGIN {
