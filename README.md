@@ -55,7 +55,7 @@ After any `No setting` lines, the plan warns of each ball that's planned to land
 
 A ball lands at its planned release plus its setting's time in the air, so rests, skipped shots' intervals and forecast waits all count, in every round. Within 5 ms of 0.2 s, it may go either way. Each pair of shots gets one line, however often it comes up, sorted by the first number and then the second. A warning changes no setting, time or exit code.
 
-The exit code is 0 if every shot has a setting, 1 if any has none, 2 if an option is bad or the drill can't be read or has a mistake, and 3 if the output couldn't be written. Time is simulated: a drill of 1,000 shots takes about a quarter of a second, or up to 0.6 s if they have no spin. Each line is solved only once, so 100,000 shots take about a second if they're rounds of a few lines, and up to 40 s if every one has a line of its own.
+The exit code is 0 if every shot has a setting, 1 if any has none, 2 if an option is bad or the drill can't be read or has a mistake, and 3 if the output couldn't be written. Time is simulated: a drill of 1,000 shots takes about a quarter of a second, or up to 0.6 s if they have no spin. Each line is solved only once, so 100,000 shots take about a second if they're rounds of a few lines, but far longer if every one has a line of its own. 100,000 different `none` lines have taken from 40 to 60 s, depending on their spots and the computer.
 
 ## The machine
 
