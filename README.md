@@ -2,7 +2,7 @@
 
 Plans a table tennis drill, and runs it on a simulated ball machine with two wheels, a swiveling head and a feeder.
 
-You list landing spots, spins and intervals. The tool finds wheel speeds and head angles by simulating each flight in fixed point, starting from a 588-byte table of guesses. Each shot can go over the net on a low, medium or high arc, or just on the one that you name. Some also have shortcuts, which throw the same ball from another roll of the head: `left` and `right` with the wheels' speeds swapped, and `none` at ±45° or ±90°. The tool picks the arcs and shortcuts that leave the least waiting for changes of spin. It prints that plan, with any shot that has no setting, and then runs the machine and shows every landing and wait.
+You list landing spots, spins and intervals. The tool finds wheel speeds and head angles by simulating each flight in fixed point, starting from a 588-byte table of guesses. Each shot can go over the net on a low, medium or high arc, or just on the one that you name. Some also have shortcuts, which throw the same ball from another roll of the head: `left` and `right` with the wheels' speeds swapped, and `none` at ±45° or ±90°. The tool picks the arcs and shortcuts that leave the least waiting for changes of spin. It prints that plan, with any shot that has no setting or lands too soon after the last, and then runs the machine and shows every landing and wait.
 
 ## Running it
 
@@ -75,10 +75,12 @@ These are about the simulated machine and ball. A setting is the two wheel speed
 - **Order.** If a drill is accepted, each shot has the spot, spin, interval and arc of its line. The shots come up just as if every round were written out: as many, in that order, and with the same rests between them. No odd line break can hide a shot in a comment.
 - **No dropped shots.** Each shot has one numbered row in the plan, and a row in the drill's table each time that it comes up. It's thrown, unless the search found no setting for it, or none that's slow enough. Then its row says that it was skipped.
 - **The same ball.** A shot has the same setting in every round. If it names an arc, that's a setting that was found for that arc. How high the ball then passes over the net is only tested.
-- **Warning first.** The drill doesn't start until the plan has been written, and the plan names each shot that will be skipped. `--plan` never starts the drill.
+- **Warning first.** The drill doesn't start until the plan has been written, and the plan names just the shots that will be skipped. `--plan` never starts the drill.
+- **Close landings.** The plan warns of just those balls that are planned to land less than 0.2 s after the last, in any round, with one line for each pair of shots and in order. That counts every rest, interval and forecast wait. It's only tested that the forecast and a ball's time in the air are right.
+- **Arcs to try.** The arcs that the plan finds for a skipped shot are just those on which its line would be thrown under the same speed limit, lowest first. Writing them as `Try low or high.` is only tested.
 - **Times and waits.** A ball is due after all the intervals and rests since the last ball, including skipped shots' intervals. It never leaves sooner, and it waits only while the machine isn't ready or the ball would miss. Its row shows when it really left, any wait, and the part that it waited for.
 - **Landings.** Every ball, even one that's been slowed or uses a shortcut, clears the net and lands on the table, within 10 mm across and 25 mm in depth of its spot. Its row shows where, to the nearest millimeter. This holds because of the first two checks in the next section.
-- **The speed limit.** No ball leaves faster than the limit. The limit rules out just the settings that would be too fast with both wheels 4 rpm fast. If that's all of a shot's settings, it's skipped as too fast, and a shot that had none anyway keeps its reason. Reading the limit from the command line, and printing the right words for a reason, are only tested.
+- **The speed limit.** No ball leaves faster than the limit. The limit rules out just the settings that would be too fast with both wheels 4 rpm fast. If that's all of a shot's settings, it's skipped as too fast, and a shot that had none anyway keeps its reason. Reading the limit from the command line, refusing a second one, and printing the right words for a reason, are only tested.
 - **Settings and spin.** Every setting is within the machine's range, and has the difference between the wheels and the roll that its spin needs, even under a speed limit. A shortcut gives the same topspin and sidespin. It's only an extra choice, for a shot that has a setting without it.
 - **Least waiting.** Among the settings that were found and are slow enough, no other choice of one for each line is forecast to wait less in all, counting every round. So no drill is planned to wait longer than it would without shortcuts. It's only tested that the forecast matches the real waits, and that a speed limit never keeps a shortcut and rules out the setting that it came from.
 - **Output.** When nothing fails, the tool prints the plan for the drill that it read and then, without `--plan`, the results. The exit code is 1 if the plan skips a shot, and 0 if not. It's 2 or 3 if reading or writing fails, and always 3 if output is lost, even the help.
@@ -101,7 +103,7 @@ It's proved that no setting escapes the first check, and no ball the second.
 
 ## What's only tested
 
-- The flight and the ball's contact with the net, against plain versions in floats. Neither has been compared with a real ball.
+- The flight, with its time in the air, and the ball's contact with the net, against plain versions in floats. Neither has been compared with a real ball.
 - The speed and spin that the wheels give a ball, each spin's direction and roll, and that it curves the way that its name says.
 - That the search finds a setting for ordinary shots that name no arc: up to 60 turns a second, at least 200 mm past the net and 25 mm inside the edges. Beyond those, that it finds shots that were built from a known setting on one of the three arcs.
 - That a shot with no setting is given the right reason.
@@ -109,5 +111,5 @@ It's proved that no setting escapes the first check, and no ball the second.
 - That each setting offers every shortcut that passes the checks, and that a shortcut flies exactly as its setting does, and so at its speed.
 - That the plan forecasts each wait to within a millisecond, and that among plans that wait equally it has the lowest arcs, and then the rolls nearest the usual ones.
 - That the right file is read, that a drill with no mistakes is accepted, that one that's too large or too long, is nested too deep or has an empty repeat is refused, and which mistake is reported for a bad one.
-- The rest of the output: the plan's `times`, spins, settings, changes and waits, the drill's `round`, `speed` and `off by`, when the extra columns appear, the map, the summary, the help, how columns line up, and that a shot with a setting gets no warning.
+- The rest of the output: the plan's `times`, spins, settings, changes and waits, the drill's `round`, `speed` and `off by`, when the extra columns appear, the map, the summary, the help, and how columns line up.
 - That none of the stops above ever happens.

@@ -181,6 +181,7 @@ pub proof fn naming_saves_no_shot(spot: Spot, spin: Spin, arc: Arc, max_speed: S
     }
   }
 
+  // A setting that the named arc keeps is one of the unnamed shot's too.
   if solve(spot, spin) returns unnamed {
     if solve(spot, spin, arc) returns named {
       if named.limited_to(max_speed) is :found(kept) {
