@@ -3,7 +3,7 @@ import server/scenarios { CommandResult, run_command, start_command }
 
 const two_shots = "-400 1100 top:40 1.5  # backhand\n400 500 back-left:30 2\n"
 
-fn with_tool(scene: fn()) {
+pub fn with_tool(scene: fn()) {
   scenarios.run(main, autostart: false, files: [("drill", two_shots)], scene)
 }
 
@@ -103,198 +103,6 @@ test "--plan prints the same plan and exit code, and stops before the drill" wit
     (plan, some(_)) = whole.stdout.cut_text("\nDrill\n") else panic("no drill")
     expect run_command("--plan", input: input) == CommandResult { ..whole, stdout: plan }
   })
-}
-
-// The depth is how a test recognizes the shot in a row of the output.
-table Sample | line: Str            | depth_mm: Int? {
-  drive      | "-400 1100 top:40 1" | 1100
-  push       | "300 400 back:30 1"  | 400
-  hurried    | "0 800 left:20 0"    | 800
-  at_the_net | "0 5 none 1"         | none
-}
-
-type Samples = List<Sample> where 1 <= it.size <= 12
-
-test "each shot has its row in order, and only those reported first are skipped" (samples: Samples)
-    with scenarios {
-  with_tool(() => {
-    ran = run_command("", input: samples.map(shot => shot.line).join("\n"))
-    expect ran.exit_code == if samples.has(:at_the_net) { 1 } else { 0 }
-
-    (plan, some(drill_part)) = ran.stdout.cut_text("\nDrill\n\n") else panic("no drill")
-    rows = drill_part.lines()
-    for i, shot in samples {
-      row = rows[i + 2]
-      cells = row.words().list()
-      expect cells[0] == "{i + 1}"
-      expect plan.contains("No setting for shot {i + 1}:") == (shot.depth_mm is none)
-      expect row.contains("skipped") == (shot.depth_mm is none)
-      if shot.depth_mm is some(depth_mm) {
-        expect cells[4].to_int() is some(landed) and (landed - depth_mm).abs() <= 25
-      }
-
-      // A hurried shot only has time to spare if it gets a skipped shot's.
-      if shot is :hurried {
-        expect row.contains("waited") == (samples.get(i - 1) != :at_the_net)
-      }
-    }
-
-    expect rows[samples.size + 2] == ""
-  })
-}
-
-test "a rest that's written on a skipped shot is kept" with scenarios {
-  input = """
-    0 900 top:30 2
-    0 1300 top:110 60
-    0 900 top:30 1
-    """
-  output = """
-    Plan for 3 shots
-
-    shot  across  depth  spin     arc   top  bottom   pan  tilt  roll  change  wait
-              mm     mm                 rpm     rpm   deg   deg   deg       s     s
-       1       0    900  top:30   low  4631    2231  0.00  3.70     0   1.030     -
-       2       0   1300  top:110  -
-       3       0    900  top:30   low  4631    2231  0.00  3.70     0   0.400     -
-
-    No setting for shot 2: the wheels can't run fast enough for this much spin on any of the three arcs.
-
-    Drill
-
-    shot    time  speed  across  depth  off by  note
-               s    m/s      mm     mm      mm
-       1   2.000  10.78       0    900       0
-       2       -      -       -      -       -  skipped, as it has no setting
-       3  63.000  10.78       0    900       0
-
-    ############### net ###############
-     |               :               |
-     |               :               |
-     |               :               |
-     |               :               |
-     |               :               |
-     |               :               |
-     |               :               |
-     |               :               |
-     |               :               |
-     |               2               |
-     |               :               |
-     |               :               |
-     |               :               |
-     |               :               |
-     +-------------------------------+
-
-    Threw 2 of 3 shots in 63.000 s. None had to wait.
-    """
-  expect_output("", input, output, exit_code: 1)
-}
-
-test "skipped shots add their time at the start and in a run, but not at the end" with scenarios {
-  input = """
-    0 50 none 0.5
-    0 900 top:30 0.6
-    0 1300 top:110 0.2
-    762 900 none 0.2
-    0 350 back:35 0.2
-    0 50 none 30
-    """
-  output = """
-    Plan for 6 shots
-
-    shot  across  depth  spin     arc    top  bottom   pan   tilt  roll  change   wait
-              mm     mm                  rpm     rpm   deg    deg   deg       s      s
-       1       0     50  none     -
-       2       0    900  top:30   high  3197     797  0.00  19.93     0   0.743      -
-       3       0   1300  top:110  -
-       4     762    900  none     -
-       5       0    350  back:35  low    -47    2753  0.00  20.45     0   0.724  0.124
-       6       0     50  none     -
-
-    No setting for shot 1: none of the three arcs over the net comes down there.
-    No setting for shot 3: the wheels can't run fast enough for this much spin on any of the three arcs.
-    No setting for shot 4: the spot is so near an edge that the ball might miss the table.
-    No setting for shot 6: none of the three arcs over the net comes down there.
-
-    Drill
-
-    shot   time  speed  across  depth  off by  note
-              s    m/s      mm     mm      mm
-       1      -      -       -      -       -  skipped, as it has no setting
-       2  1.100   6.27       0    900       0
-       3      -      -       -      -       -  skipped, as it has no setting
-       4      -      -       -      -       -  skipped, as it has no setting
-       5  1.824   4.25       0    352       2  waited 0.124 s for the wheels
-       6      -      -       -      -       -  skipped, as it has no setting
-
-    ############### net ###############
-     |               :               |
-     |               :               |
-     |               :               |
-     |               o               |
-     |               :               |
-     |               :               |
-     |               :               |
-     |               :               |
-     |               :               |
-     |               o               |
-     |               :               |
-     |               :               |
-     |               :               |
-     |               :               |
-     +-------------------------------+
-
-    Threw 2 of 6 shots in 1.824 s. 1 had to wait, for 0.124 s in all.
-    """
-  expect_output("", input, output, exit_code: 1)
-}
-
-test "skipped intervals add up to more than the longest one" with scenarios {
-  input = """
-    0 900 top:100 4294967.295
-    0 100 none 4294967.295
-    0 900 right:20 0
-    """
-  output = """
-    Plan for 3 shots
-
-    shot  across  depth  spin      arc   top  bottom    pan  tilt  roll  change  wait
-              mm     mm                  rpm     rpm    deg   deg   deg       s     s
-       1       0    900  top:100   -
-       2       0    100  none      -
-       3       0    900  right:20  low  3544    1944  -3.54  3.47    90   0.866     -
-
-    No setting for shot 1: the wheels can't run fast enough for this much spin on any of the three arcs.
-    No setting for shot 2: none of the three arcs over the net comes down there.
-
-    Drill
-
-    shot         time  speed  across  depth  off by  note
-                    s    m/s      mm     mm      mm
-       1            -      -       -      -       -  skipped, as it has no setting
-       2            -      -       -      -       -  skipped, as it has no setting
-       3  8589934.590   8.62       0    900       0
-
-    ############### net ###############
-     |               :               |
-     |               :               |
-     |               :               |
-     |               :               |
-     |               :               |
-     |               :               |
-     |               :               |
-     |               :               |
-     |               :               |
-     |               o               |
-     |               :               |
-     |               :               |
-     |               :               |
-     |               :               |
-     +-------------------------------+
-
-    Threw 1 of 3 shots in 8589934.590 s. None had to wait.
-    """
-  expect_output("", input, output, exit_code: 1)
 }
 
 test "left and right in turn swap the wheels, and don't roll the head" with scenarios {
@@ -682,64 +490,6 @@ test "a repeat's shortcuts are planned with the shots around it" with scenarios 
        5      1     400   1100  left:40   medium  4025     825   15.13   9.15   -90   0.740      -
     """
   expect_output("--plan", input, output, exit_code: 0)
-}
-
-test "a skipped shot comes up in every round, and passes its time to the next" with scenarios {
-  input = """
-    0 900 top-left:20 1.5
-    repeat 2
-      -300 900 left:20 0.5 medium
-      300 900 right:20 0.6 high
-      0 1300 top:110 0.3
-    end
-    0 400 back:30 0.3
-    """
-  output = """
-    Plan for 5 shots
-
-    shot  times  across  depth  spin         arc      top  bottom    pan   tilt  roll  change   wait
-                     mm     mm                        rpm     rpm    deg    deg   deg       s      s
-       1      1       0    900  top-left:20  low     3894    2294   2.33   3.60   -45   0.882      -
-       2      2    -300    900  left:20      medium  2912    1312  -3.39  11.56   -90   0.516  0.011
-       3      2     300    900  right:20     high    1028    2628   3.03  19.28   -90   0.457      -
-       4      2       0   1300  top:110      -
-       5      1       0    400  back:30      low      238    2638   0.00  16.91     0   0.886  0.286
-
-    No setting for shot 4: the wheels can't run fast enough for this much spin on any of the three arcs.
-
-    Drill
-
-    shot  round   time  speed  across  depth  off by  note
-                     s    m/s      mm     mm      mm
-       1  -      1.500   9.72       0    900       0
-       2  1      2.011   6.64    -300    900       0  waited 0.011 s for the head
-       3  1      2.611   5.74     300    900       0
-       4  1          -      -       -      -       -  skipped, as it has no setting
-       2  2      3.411   6.64    -300    900       0
-       3  2      4.011   5.74     300    900       0
-       4  2          -      -       -      -       -  skipped, as it has no setting
-       5  -      4.897   4.52       0    400       0  waited 0.286 s for the head
-
-    ############### net ###############
-     |               :               |
-     |               :               |
-     |               :               |
-     |               :               |
-     |               o               |
-     |               :               |
-     |               :               |
-     |               :               |
-     |               :               |
-     |         2     o     2         |
-     |               :               |
-     |               :               |
-     |               :               |
-     |               :               |
-     +-------------------------------+
-
-    Threw 6 of 8 shots in 4.897 s. 2 had to wait, for 0.297 s in all.
-    """
-  expect_output("", input, output, exit_code: 1)
 }
 
 test "a drill may come to 100,000 shots" with scenarios {
