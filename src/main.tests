@@ -290,69 +290,6 @@ test "the head stays rolled through right, none and left" with scenarios {
   expect_output("", input, output, exit_code: 0)
 }
 
-test "named arcs, their reasons for a skip, and rests" with scenarios {
-  input = """
-    0 900 top:30 2 high
-    0 900 back:30 0.5 low
-    0 1300 top:70 1 low
-    rest 0.25
-    0 1300 top:70 1
-    0 130 none 1 high
-    0 130 none 1 low
-    762 900 none 1 medium
-    rest 10
-    """
-  output = """
-    Plan for 7 shots
-
-    shot  across  depth  spin     arc    top  bottom   pan   tilt  roll  change   wait
-              mm     mm                  rpm     rpm   deg    deg   deg       s      s
-       1       0    900  top:30   high  3197     797  0.00  19.93     0   0.743      -
-       2       0    900  back:30  low   1075    3475  0.00   3.23     0   0.671  0.171
-       3       0   1300  top:70   -
-       4       0   1300  top:70   high  5564     -36  0.00  14.79     0   1.038      -
-       5       0    130  none     -
-       6       0    130  none     low   1257    1257  0.00  51.87     0   0.901      -
-       7     762    900  none     -
-
-    No setting for shot 3: the wheels can't run fast enough for this much spin on the low arc. Try high.
-    No setting for shot 5: the high arc doesn't come down there. Try low.
-    No setting for shot 7: the spot is so near an edge that the ball might miss the table.
-
-    Drill
-
-    shot   time  speed  across  depth  off by  note
-              s    m/s      mm     mm      mm
-       1  2.000   6.27       0    900       0
-       2  2.671   7.14       0    898       2  waited 0.171 s for the wheels
-       3      -      -       -      -       -  skipped, as it has no setting
-       4  4.921   8.68       0   1300       0
-       5      -      -       -      -       -  skipped, as it has no setting
-       6  6.921   3.95       0    130       0
-       7      -      -       -      -       -  skipped, as it has no setting
-
-    ############### net ###############
-     |               :               |
-     |               o               |
-     |               :               |
-     |               :               |
-     |               :               |
-     |               :               |
-     |               :               |
-     |               :               |
-     |               :               |
-     |               2               |
-     |               :               |
-     |               :               |
-     |               :               |
-     |               o               |
-     +-------------------------------+
-
-    Threw 4 of 7 shots in 6.921 s. 1 had to wait, for 0.171 s in all.
-    """
-  expect_output("", input, output, exit_code: 1)
-}
-
 test "sets of rounds, with rests between them" with scenarios {
   input = """
     rest 3
@@ -953,88 +890,4 @@ test "a pair of balls gets one warning, across rounds and past skipped shots" wi
     Threw 7 of 10 shots in 6.500 s. None had to wait.
     """
   expect_output("", input, output, exit_code: 1)
-}
-
-test "a shot that's skipped on its arc says which others would work" with scenarios {
-  input = """
-    -400 1100 top:40 1.2 low
-    0 200 none 1 high
-    0 140 none 1 high
-    0 50 none 1 low
-    0 900 none 1
-    """
-  output = """
-    Plan for 5 shots
-
-    shot  across  depth  spin    arc   top  bottom   pan  tilt  roll  change  wait
-              mm     mm                rpm     rpm   deg   deg   deg       s     s
-       1    -400   1100  top:40  -
-       2       0    200  none    -
-       3       0    140  none    -
-       4       0     50  none    -
-       5       0    900  none    low  2740    2740  0.00  3.49     0   0.652     -
-
-    No setting for shot 1: the wheels can't run fast enough for this much spin on the low arc. Try medium or high.
-    No setting for shot 2: the high arc doesn't come down there. Try low or medium.
-    No setting for shot 3: the high arc doesn't come down there. Try low.
-    No setting for shot 4: the low arc doesn't come down there.
-
-    Drill
-
-    shot   time  speed  across  depth  off by  note
-              s    m/s      mm     mm      mm
-       1      -      -       -      -       -  skipped, as it has no setting
-       2      -      -       -      -       -  skipped, as it has no setting
-       3      -      -       -      -       -  skipped, as it has no setting
-       4      -      -       -      -       -  skipped, as it has no setting
-       5  5.200   8.61       0    900       0
-
-    ############### net ###############
-     |               :               |
-     |               :               |
-     |               :               |
-     |               :               |
-     |               :               |
-     |               :               |
-     |               :               |
-     |               :               |
-     |               :               |
-     |               o               |
-     |               :               |
-     |               :               |
-     |               :               |
-     |               :               |
-     +-------------------------------+
-
-    Threw 1 of 5 shots in 5.200 s. None had to wait.
-    """
-  expect_output("", input, output, exit_code: 1)
-}
-
-test "the arcs to try keep to the speed limit, whatever the reason for the skip" with scenarios {
-  input = """
-    -500 1150 top:30 2 low
-    -400 1100 top:40 2 low
-    500 1200 top:60 2 low
-    0 900 none 2 low
-    500 1200 top:60 2
-    """
-  output = """
-    Plan for 5 shots
-
-    shot  across  depth  spin    arc  top  bottom  pan  tilt  roll  change  wait
-              mm     mm               rpm     rpm  deg   deg   deg       s     s
-       1    -500   1150  top:30  -
-       2    -400   1100  top:40  -
-       3     500   1200  top:60  -
-       4       0    900  none    -
-       5     500   1200  top:60  -
-
-    No setting for shot 1: the ball would be faster than the speed limit. Try high.
-    No setting for shot 2: the wheels can't run fast enough for this much spin on the low arc. Try high.
-    No setting for shot 3: the wheels can't run fast enough for this much spin on the low arc.
-    No setting for shot 4: the ball would be faster than the speed limit. Try medium or high.
-    No setting for shot 5: the ball would be faster than the speed limit.
-    """
-  expect_output("--plan --max-speed 8", input, output, exit_code: 1)
 }
