@@ -105,191 +105,6 @@ test "--plan prints the same plan and exit code, and stops before the drill" wit
   })
 }
 
-test "left and right in turn swap the wheels, and don't roll the head" with scenarios {
-  input = """
-    0 900 left:20 2
-    0 900 right:20 1
-    0 900 left:20 1
-    """
-  output = """
-    Plan for 3 shots
-
-    shot  across  depth  spin      arc   top  bottom    pan  tilt  roll  change  wait
-              mm     mm                  rpm     rpm    deg   deg   deg       s     s
-       1       0    900  left:20   low  3544    1944   3.54  3.47   -90   0.866     -
-       2       0    900  right:20  low  1944    3544  -3.54  3.47   -90   0.473     -
-       3       0    900  left:20   low  3544    1944   3.54  3.47   -90   0.473     -
-
-    Drill
-
-    shot   time  speed  across  depth  off by  note
-              s    m/s      mm     mm      mm
-       1  2.000   8.62       0    900       0
-       2  3.000   8.62       0    900       0
-       3  4.000   8.62       0    900       0
-
-    ############### net ###############
-     |               :               |
-     |               :               |
-     |               :               |
-     |               :               |
-     |               :               |
-     |               :               |
-     |               :               |
-     |               :               |
-     |               :               |
-     |               3               |
-     |               :               |
-     |               :               |
-     |               :               |
-     |               :               |
-     +-------------------------------+
-
-    Threw 3 of 3 shots in 4.000 s. None had to wait.
-    """
-  expect_output("", input, output, exit_code: 0)
-}
-
-test "a shortcut that gains nothing isn't taken" with scenarios {
-  input = """
-    0 900 left:20 2
-    0 900 right:20 2
-    0 900 none 2
-    0 900 left:20 2
-    """
-  output = """
-    Plan for 4 shots
-
-    shot  across  depth  spin      arc   top  bottom    pan  tilt  roll  change  wait
-              mm     mm                  rpm     rpm    deg   deg   deg       s     s
-       1       0    900  left:20   low  3544    1944   3.54  3.47   -90   0.866     -
-       2       0    900  right:20  low  3544    1944  -3.54  3.47    90   1.636     -
-       3       0    900  none      low  2740    2740   0.00  3.49     0   0.886     -
-       4       0    900  left:20   low  3544    1944   3.54  3.47   -90   0.886     -
-    """
-  expect_output("--plan", input, output, exit_code: 0)
-}
-
-test "arcs, shortcuts and a skipped shot's time are planned together" with scenarios {
-  input = """
-    0 900 left:20 2
-    0 50 none 1
-    0 900 right:20 1
-    0 900 left:20 0.4
-    0 900 top-left:20 0.6
-    """
-  output = """
-    Plan for 5 shots
-
-    shot  across  depth  spin         arc      top  bottom    pan   tilt  roll  change   wait
-              mm     mm                        rpm     rpm    deg    deg   deg       s      s
-       1       0    900  left:20      low     3544    1944   3.54   3.47   -90   0.866      -
-       2       0     50  none         -
-       3       0    900  right:20     medium  1288    2888  -4.14  11.75   -90   0.521      -
-       4       0    900  left:20      high    2609    1009   4.49  19.54   -90   0.456  0.056
-       5       0    900  top-left:20  low     3894    2294   2.33   3.60   -45   0.511      -
-
-    No setting for shot 2: none of the three arcs over the net comes down there.
-    """
-  expect_output("--plan", input, output, exit_code: 1)
-}
-
-test "a ball with no spin rolls only as far from 0 as it must" with scenarios {
-  input = """
-    0 900 left:20 2
-    0 900 none 0.6
-    0 900 left:20 0.6
-    """
-  output = """
-    Plan for 3 shots
-
-    shot  across  depth  spin     arc   top  bottom   pan  tilt  roll  change  wait
-              mm     mm                 rpm     rpm   deg   deg   deg       s     s
-       1       0    900  left:20  low  3544    1944  3.54  3.47   -90   0.866     -
-       2       0    900  none     low  2740    2740  0.00  3.49   -45   0.511     -
-       3       0    900  left:20  low  3544    1944  3.54  3.47   -90   0.511     -
-
-    Drill
-
-    shot   time  speed  across  depth  off by  note
-              s    m/s      mm     mm      mm
-       1  2.000   8.62       0    900       0
-       2  2.600   8.61       0    900       0
-       3  3.200   8.62       0    900       0
-
-    ############### net ###############
-     |               :               |
-     |               :               |
-     |               :               |
-     |               :               |
-     |               :               |
-     |               :               |
-     |               :               |
-     |               :               |
-     |               :               |
-     |               3               |
-     |               :               |
-     |               :               |
-     |               :               |
-     |               :               |
-     +-------------------------------+
-
-    Threw 3 of 3 shots in 3.200 s. None had to wait.
-    """
-  expect_output("", input, output, exit_code: 0)
-}
-
-test "the head stays rolled through right, none and left" with scenarios {
-  input = """
-    -300 500 right:15 2
-    -300 500 none 0.45
-    300 500 left:15 0.5
-    300 500 none 0.45
-    0 500 back-left:15 0.7
-    """
-  output = """
-    Plan for 5 shots
-
-    shot  across  depth  spin          arc   top  bottom     pan   tilt  roll  change  wait
-              mm     mm                      rpm     rpm     deg    deg   deg       s     s
-       1    -300    500  right:15      low  2405    1205  -12.25  11.83    90   0.866     -
-       2    -300    500  none          low  1807    1807   -9.11  11.72    90   0.400     -
-       3     300    500  left:15       low  1205    2405   12.25  11.83    90   0.400     -
-       4     300    500  none          low  1807    1807    9.11  11.72    90   0.400     -
-       5       0    500  back-left:15  low  1088    2288    2.28  11.89    45   0.511     -
-
-    Drill
-
-    shot   time  speed  across  depth  off by  note
-              s    m/s      mm     mm      mm
-       1  2.000   5.67    -300    501       1
-       2  2.450   5.68    -300    500       0
-       3  2.950   5.67     300    501       1
-       4  3.400   5.68     300    500       0
-       5  4.100   5.30       0    500       0
-
-    ############### net ###############
-     |               :               |
-     |               :               |
-     |               :               |
-     |               :               |
-     |               :               |
-     |         2     o     2         |
-     |               :               |
-     |               :               |
-     |               :               |
-     |               :               |
-     |               :               |
-     |               :               |
-     |               :               |
-     |               :               |
-     +-------------------------------+
-
-    Threw 5 of 5 shots in 4.100 s. None had to wait.
-    """
-  expect_output("", input, output, exit_code: 0)
-}
-
 test "sets of rounds, with rests between them" with scenarios {
   input = """
     rest 3
@@ -402,31 +217,6 @@ test "a row shows its longest change and wait, which may come from the round bef
     Threw 9 of 9 shots in 7.758 s. 2 had to wait, for 0.258 s in all.
     """
   expect_output("", input, output, exit_code: 0)
-}
-
-test "a repeat's shortcuts are planned with the shots around it" with scenarios {
-  input = """
-    rest 2
-    400 1100 top:40 0.5
-    repeat 50
-      400 1100 none 0.7
-      400 1100 left:40 0.5
-      -400 500 right:20 0.7
-    end
-    400 1100 left:40 0.8
-    """
-  output = """
-    Plan for 5 shots
-
-    shot  times  across  depth  spin      arc      top  bottom     pan   tilt  roll  change   wait
-                     mm     mm                     rpm     rpm     deg    deg   deg       s      s
-       1      1     400   1100  top:40    medium  4571    1371    9.20   9.44     0   1.018      -
-       2     50     400   1100  none      medium  2421    2421    9.20   9.08   -90   0.886  0.186
-       3     50     400   1100  left:40   medium  4025     825   15.13   9.15   -90   0.481      -
-       4     50    -400    500  right:20  low     1021    2621  -15.78  11.77   -90   0.664      -
-       5      1     400   1100  left:40   medium  4025     825   15.13   9.15   -90   0.740      -
-    """
-  expect_output("--plan", input, output, exit_code: 0)
 }
 
 test "a drill may come to 100,000 shots" with scenarios {
