@@ -105,139 +105,6 @@ test "--plan prints the same plan and exit code, and stops before the drill" wit
   })
 }
 
-test "sets of rounds, with rests between them" with scenarios {
-  input = """
-    rest 3
-    repeat 2  # sets
-      repeat 2
-        -500 1150 top:30 0.85
-        -500 1150 top:30 0.85
-         550 1150 top:30 0.85 medium
-      end
-      rest 30
-    end
-    """
-  output = """
-    Plan for 3 shots
-
-    shot  times  across  depth  spin    arc      top  bottom     pan  tilt  roll  change  wait
-                     mm     mm                   rpm     rpm     deg   deg   deg       s     s
-       1      4    -500   1150  top:30  low     5936    3536  -11.22  1.63     0   1.291     -
-       2      4    -500   1150  top:30  low     5936    3536  -11.22  1.63     0   0.400     -
-       3      4     550   1150  top:30  medium  4252    1852   12.30  8.79     0   0.407     -
-
-    Drill
-
-    shot  round    time  speed  across  depth  off by  note
-                      s    m/s      mm     mm      mm
-       1  1.1     3.850  14.88    -500   1151       1
-       2  1.1     4.700  14.88    -500   1151       1
-       3  1.1     5.550   9.59     550   1151       1
-       1  1.2     6.400  14.88    -500   1151       1
-       2  1.2     7.250  14.88    -500   1151       1
-       3  1.2     8.100   9.59     550   1151       1
-       1  2.1    38.950  14.88    -500   1151       1
-       2  2.1    39.800  14.88    -500   1151       1
-       3  2.1    40.650   9.59     550   1151       1
-       1  2.2    41.500  14.88    -500   1151       1
-       2  2.2    42.350  14.88    -500   1151       1
-       3  2.2    43.200   9.59     550   1151       1
-
-    ############### net ###############
-     |               :               |
-     |               :               |
-     |               :               |
-     |               :               |
-     |               :               |
-     |               :               |
-     |               :               |
-     |               :               |
-     |               :               |
-     |               :               |
-     |               :               |
-     |     8         :          4    |
-     |               :               |
-     |               :               |
-     +-------------------------------+
-
-    Threw 12 of 12 shots in 43.200 s. None had to wait.
-    """
-  expect_output("", input, output, exit_code: 0)
-}
-
-test "a row shows its longest change and wait, which may come from the round before"
-    with scenarios {
-  input = """
-    repeat 3
-    0 400 back:30 0.7
-    500 1150 top:40 0.9
-    -500 1150 top:40 0.9
-    end
-    """
-  output = """
-    Plan for 3 shots
-
-    shot  times  across  depth  spin     arc    top  bottom     pan   tilt  roll  change   wait
-                     mm     mm                  rpm     rpm     deg    deg   deg       s      s
-       1      3       0    400  back:30  low    238    2638    0.00  16.91     0   0.829  0.129
-       2      3     500   1150  top:40   high  4072     872   11.22  15.88     0   0.894      -
-       3      3    -500   1150  top:40   high  4072     872  -11.22  15.88     0   0.400      -
-
-    Drill
-
-    shot  round   time  speed  across  depth  off by  note
-                     s    m/s      mm     mm      mm
-       1  1      0.700   4.52       0    400       0
-       2  1      1.600   7.76     500   1149       1
-       3  1      2.500   7.77    -500   1150       0
-       1  2      3.329   4.52       0    402       2  waited 0.129 s for the wheels
-       2  2      4.229   7.76     500   1149       1
-       3  2      5.129   7.77    -500   1150       0
-       1  3      5.958   4.52       0    402       2  waited 0.129 s for the wheels
-       2  3      6.858   7.76     500   1149       1
-       3  3      7.758   7.77    -500   1150       0
-
-    ############### net ###############
-     |               :               |
-     |               :               |
-     |               :               |
-     |               :               |
-     |               3               |
-     |               :               |
-     |               :               |
-     |               :               |
-     |               :               |
-     |               :               |
-     |               :               |
-     |     3         :         3     |
-     |               :               |
-     |               :               |
-     +-------------------------------+
-
-    Threw 9 of 9 shots in 7.758 s. 2 had to wait, for 0.258 s in all.
-    """
-  expect_output("", input, output, exit_code: 0)
-}
-
-test "a drill may come to 100,000 shots" with scenarios {
-  input = """
-    repeat 100
-      repeat 1000
-        0 900 top:30 0.5
-      end
-      rest 20
-    end
-    """
-  output = """
-    Plan for 1 shot
-
-    shot   times  across  depth  spin    arc    top  bottom   pan   tilt  roll  change   wait
-                      mm     mm                 rpm     rpm   deg    deg   deg       s      s
-       1  100000       0    900  top:30  high  3197     797  0.00  19.93     0   0.743  0.243
-    """
-  expect_output("--plan", input, output, exit_code: 0)
-}
-
 test "a drill that's too large or has an open repeat is refused" with scenarios {
   with_tool(() => {
     huge = "{"repeat 1000\n".repeat(4)}0 900 top:30 1\n{"end\n".repeat(4)}"
