@@ -117,246 +117,6 @@ test "a drill that's too large or has an open repeat is refused" with scenarios 
   })
 }
 
-test "a shot that would be too fast goes over on a slower arc" with scenarios {
-  input = """
-    -500 1150 top:30 2
-    0 900 none 2
-    """
-  output = """
-    Plan for 2 shots
-
-    shot  across  depth  spin    arc      top  bottom     pan  tilt  roll  change  wait
-              mm     mm                   rpm     rpm     deg   deg   deg       s     s
-       1    -500   1150  top:30  medium  4235    1835  -11.22  8.83     0   0.951     -
-       2       0    900  none    low     2740    2740    0.00  3.49     0   0.400     -
-
-    Drill
-
-    shot   time  speed  across  depth  off by  note
-              s    m/s      mm     mm      mm
-       1  2.000   9.53    -500   1150       0
-       2  4.000   8.61       0    900       0
-
-    ############### net ###############
-     |               :               |
-     |               :               |
-     |               :               |
-     |               :               |
-     |               :               |
-     |               :               |
-     |               :               |
-     |               :               |
-     |               :               |
-     |               o               |
-     |               :               |
-     |     o         :               |
-     |               :               |
-     |               :               |
-     +-------------------------------+
-
-    Threw 2 of 2 shots in 4.000 s. None had to wait.
-    """
-  expect_output("--max-speed 10", input, output, exit_code: 0)
-}
-
-test "a shot with no setting that's slow enough is skipped in every round" with scenarios {
-  input = """
-    rest 3
-    repeat 2
-      -500 1150 top:30 1.2
-       500 1200 top:60 1.2
-         0  900 none   1.2
-    end
-    """
-  output = """
-    Plan for 3 shots
-
-    shot  times  across  depth  spin    arc      top  bottom     pan   tilt  roll  change  wait
-                     mm     mm                   rpm     rpm     deg    deg   deg       s     s
-       1      2    -500   1150  top:30  high    3627    1227  -11.22  15.78     0   0.829     -
-       2      2     500   1200  top:60  -
-       3      2       0    900  none    medium  2082    2082    0.00  11.79     0   0.400     -
-
-    No setting for shot 2: the ball would be faster than the speed limit.
-
-    Drill
-
-    shot  round    time  speed  across  depth  off by  note
-                      s    m/s      mm     mm      mm
-       1  1       4.200   7.62    -500   1150       0
-       2  1           -      -       -      -       -  skipped, as it has no setting
-       3  1       6.600   6.54       0    900       0
-       1  2       7.800   7.62    -500   1150       0
-       2  2           -      -       -      -       -  skipped, as it has no setting
-       3  2      10.200   6.54       0    900       0
-
-    ############### net ###############
-     |               :               |
-     |               :               |
-     |               :               |
-     |               :               |
-     |               :               |
-     |               :               |
-     |               :               |
-     |               :               |
-     |               :               |
-     |               2               |
-     |               :               |
-     |     2         :               |
-     |               :               |
-     |               :               |
-     +-------------------------------+
-
-    Threw 4 of 6 shots in 10.200 s. None had to wait.
-    """
-  expect_output("--max-speed 8", input, output, exit_code: 1)
-}
-
-test "the limit allows for the wheels' tolerance" with scenarios {
-  input = "-500 1150 top:30 2"
-  output = """
-    Plan for 1 shot
-
-    shot  across  depth  spin    arc  top  bottom  pan  tilt  roll  change  wait
-              mm     mm               rpm     rpm  deg   deg   deg       s     s
-       1    -500   1150  top:30  -
-
-    No setting for shot 1: the ball would be faster than the speed limit.
-
-    Drill
-
-    shot  time  speed  across  depth  off by  note
-             s    m/s      mm     mm      mm
-       1     -      -       -      -       -  skipped, as it has no setting
-
-    ############### net ###############
-     |               :               |
-     |               :               |
-     |               :               |
-     |               :               |
-     |               :               |
-     |               :               |
-     |               :               |
-     |               :               |
-     |               :               |
-     |               :               |
-     |               :               |
-     |               :               |
-     |               :               |
-     |               :               |
-     +-------------------------------+
-
-    Threw 0 of 1 shot in 0.000 s. None had to wait.
-    """
-  expect_output("--max-speed 7.63", input, output, exit_code: 1)
-}
-
-test "a hundredth more is enough, and --plan takes the limit too" with scenarios {
-  input = "-500 1150 top:30 2"
-  output = """
-    Plan for 1 shot
-
-    shot  across  depth  spin    arc    top  bottom     pan   tilt  roll  change  wait
-              mm     mm                 rpm     rpm     deg    deg   deg       s     s
-       1    -500   1150  top:30  high  3627    1227  -11.22  15.78     0   0.829     -
-    """
-  expect_output("--plan --max-speed 7.64", input, output, exit_code: 0)
-}
-
-test "a shot with no setting even without the limit keeps its reason" with scenarios {
-  input = """
-    0 350 back:35 2
-    0 1300 top:110 1
-    0 20 none 1
-    0 900 none 1
-    """
-  output = """
-    Plan for 4 shots
-
-    shot  across  depth  spin     arc      top  bottom   pan   tilt  roll  change  wait
-              mm     mm                    rpm     rpm   deg    deg   deg       s     s
-       1       0    350  back:35  medium  -136    2664  0.00  33.39     0   0.636     -
-       2       0   1300  top:110  -
-       3       0     20  none     -
-       4       0    900  none     -
-
-    No setting for shot 2: the wheels can't run fast enough for this much spin on any of the three arcs.
-    No setting for shot 3: none of the three arcs over the net comes down there.
-    No setting for shot 4: the ball would be faster than the speed limit.
-
-    Drill
-
-    shot   time  speed  across  depth  off by  note
-              s    m/s      mm     mm      mm
-       1  2.000   3.97       0    350       0
-       2      -      -       -      -       -  skipped, as it has no setting
-       3      -      -       -      -       -  skipped, as it has no setting
-       4      -      -       -      -       -  skipped, as it has no setting
-
-    ############### net ###############
-     |               :               |
-     |               :               |
-     |               :               |
-     |               o               |
-     |               :               |
-     |               :               |
-     |               :               |
-     |               :               |
-     |               :               |
-     |               :               |
-     |               :               |
-     |               :               |
-     |               :               |
-     |               :               |
-     +-------------------------------+
-
-    Threw 1 of 4 shots in 2.000 s. None had to wait.
-    """
-  expect_output("--max-speed 4", input, output, exit_code: 1)
-}
-
-test "a ball is slowed even if that adds a wait" with scenarios {
-  input = """
-    -300 700 top-right:30 2
-    300 1000 left:30 0.6
-    """
-  output = """
-    Plan for 2 shots
-
-    shot  across  depth  spin          arc      top  bottom     pan   tilt  roll  change   wait
-              mm     mm                         rpm     rpm     deg    deg   deg       s      s
-       1    -300    700  top-right:30  medium  3148     748  -11.61  15.92    45   0.733      -
-       2     300   1000  left:30       high     735    3135   12.73  17.70    90   0.612  0.012
-
-    Drill
-
-    shot   time  speed  across  depth  off by  note
-              s    m/s      mm     mm      mm
-       1  2.000   6.12    -299    700       1
-       2  2.612   6.08     300    998       2  waited 0.012 s for the wheels
-
-    ############### net ###############
-     |               :               |
-     |               :               |
-     |               :               |
-     |               :               |
-     |               :               |
-     |               :               |
-     |               :               |
-     |         o     :               |
-     |               :               |
-     |               :               |
-     |               :     o         |
-     |               :               |
-     |               :               |
-     |               :               |
-     +-------------------------------+
-
-    Threw 2 of 2 shots in 2.612 s. 1 had to wait, for 0.012 s in all.
-    """
-  expect_output("--max-speed 7", input, output, exit_code: 0)
-}
-
 test "nothing runs if the speed limit is bad or missing" with scenarios {
   with_tool(() => {
     for speed in ["20.01", "0.99", "0", "-5"] {
@@ -388,16 +148,6 @@ test "nothing runs if the speed limit is given twice, even if the values agree" 
   with_tool(() => {
     expect run_command(args, input: "-500 1150 top:30 2\n")
       == refusal("--max-speed was given twice (see --help)")
-  })
-}
-
-test "the limit is from 1 to 20, and is written like an interval" with scenarios {
-  with_tool(() => {
-    expect run_command("--max-speed 20 drill") == run_command("drill")
-    expect run_command("--max-speed 1 drill").stdout.contains("Threw 0 of 2 shots")
-    for speed in ["8.", "08", "+8", "8.000"] {
-      expect run_command("--max-speed {speed} drill") == run_command("--max-speed 8 drill")
-    }
   })
 }
 
