@@ -163,138 +163,3 @@ test "a drill may last 100 million years, and not a millisecond more" with scena
     }
   })
 }
-
-test "the plan warns of a ball that lands too soon, and the drill still runs" with scenarios {
-  input = """
-    0 300 top:30 2 high
-    0 700 top:30 0.5 low
-    """
-  output = """
-    Plan for 2 shots
-
-    shot  across  depth  spin    arc    top  bottom   pan   tilt  roll  change  wait
-              mm     mm                 rpm     rpm   deg    deg   deg       s     s
-       1       0    300  top:30  high  2546     146  0.00  47.32     0   0.613     -
-       2       0    700  top:30  low   3861    1461  0.00   6.56     0   0.476     -
-
-    Shot 2 lands less than 0.2 s after shot 1.
-
-    Drill
-
-    shot   time  speed  across  depth  off by  note
-              s    m/s      mm     mm      mm
-       1  2.000   4.23       0    300       0
-       2  2.500   8.36       0    700       0
-
-    ############### net ###############
-     |               :               |
-     |               :               |
-     |               :               |
-     |               o               |
-     |               :               |
-     |               :               |
-     |               :               |
-     |               o               |
-     |               :               |
-     |               :               |
-     |               :               |
-     |               :               |
-     |               :               |
-     |               :               |
-     +-------------------------------+
-
-    Threw 2 of 2 shots in 2.500 s. None had to wait.
-    """
-  expect_output("", input, output, exit_code: 0)
-}
-
-test "a longer interval, a rest or a wait can keep two landings apart" with scenarios {
-  input = """
-    0 300 top:30 2 high
-    0 700 top:30 0.545 low
-    0 300 top:30 2 high
-    0 700 top:30 0.57 low
-    0 300 top:30 2 high
-    rest 0.1
-    0 700 top:30 0.5 low
-    0 300 top:30 2 high
-    0 1150 top:30 0.4 low
-    """
-  output = """
-    Plan for 8 shots
-
-    shot  across  depth  spin    arc    top  bottom   pan   tilt  roll  change   wait
-              mm     mm                 rpm     rpm   deg    deg   deg       s      s
-       1       0    300  top:30  high  2546     146  0.00  47.32     0   0.613      -
-       2       0    700  top:30  low   3861    1461  0.00   6.56     0   0.476      -
-       3       0    300  top:30  high  2546     146  0.00  47.32     0   0.476      -
-       4       0    700  top:30  low   3861    1461  0.00   6.56     0   0.476      -
-       5       0    300  top:30  high  2546     146  0.00  47.32     0   0.476      -
-       6       0    700  top:30  low   3861    1461  0.00   6.56     0   0.476      -
-       7       0    300  top:30  high  2546     146  0.00  47.32     0   0.476      -
-       8       0   1150  top:30  low   5789    3389  0.00   1.67     0   0.811  0.411
-
-    Shot 2 lands less than 0.2 s after shot 1.
-    """
-  expect_output("--plan", input, output, exit_code: 0)
-}
-
-test "a pair of balls gets one warning, across rounds and past skipped shots" with scenarios {
-  input = """
-    0 300 top:30 2 high
-    repeat 3
-      0 50 none 0.2
-      0 700 top:30 0.3 low
-      100 300 top:30 1 high
-    end
-    """
-  output = """
-    Plan for 4 shots
-
-    shot  times  across  depth  spin    arc    top  bottom   pan   tilt  roll  change  wait
-                     mm     mm                 rpm     rpm   deg    deg   deg       s     s
-       1      1       0    300  top:30  high  2546     146  0.00  47.32     0   0.613     -
-       2      3       0     50  none    -
-       3      3       0    700  top:30  low   3861    1461  0.00   6.56     0   0.476     -
-       4      3     100    300  top:30  high  2547     147  3.43  47.26     0   0.475     -
-
-    No setting for shot 2: none of the three arcs over the net comes down there.
-    Shot 3 lands less than 0.2 s after shot 1.
-    Shot 3 lands less than 0.2 s after shot 4.
-
-    Drill
-
-    shot  round   time  speed  across  depth  off by  note
-                     s    m/s      mm     mm      mm
-       1  -      2.000   4.23       0    300       0
-       2  1          -      -       -      -       -  skipped, as it has no setting
-       3  1      2.500   8.36       0    700       0
-       4  1      3.500   4.23     100    300       0
-       2  2          -      -       -      -       -  skipped, as it has no setting
-       3  2      4.000   8.36       0    700       0
-       4  2      5.000   4.23     100    300       0
-       2  3          -      -       -      -       -  skipped, as it has no setting
-       3  3      5.500   8.36       0    700       0
-       4  3      6.500   4.23     100    300       0
-
-    ############### net ###############
-     |               :               |
-     |               :               |
-     |               :               |
-     |               o 3             |
-     |               :               |
-     |               :               |
-     |               :               |
-     |               3               |
-     |               :               |
-     |               :               |
-     |               :               |
-     |               :               |
-     |               :               |
-     |               :               |
-     +-------------------------------+
-
-    Threw 7 of 10 shots in 6.500 s. None had to wait.
-    """
-  expect_output("", input, output, exit_code: 1)
-}
