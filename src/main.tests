@@ -1,22 +1,12 @@
-// These tests run the real main on a simulated computer.
+// These tests run the real main on a simulated computer. They cover its input, its help and its
+// output as a whole, and end_to_end/ has a file for each other subject.
 import server/scenarios { CommandResult, run_command, start_command }
 
-const two_shots = "-400 1100 top:40 1.5  # backhand\n400 500 back-left:30 2\n"
+pub const two_shots = "-400 1100 top:40 1.5  # backhand\n400 500 back-left:30 2\n"
 
+// Runs a scene on a computer that has `two_shots` in a file named drill.
 pub fn with_tool(scene: fn()) {
   scenarios.run(main, autostart: false, files: [("drill", two_shots)], scene)
-}
-
-fn refusal(message: Str) -> CommandResult {
-  CommandResult { exit_code: 2, stderr: "drill-robot: {message}\n" }
-}
-
-// The input and the output are given without their last line's end.
-fn expect_output(args: Str, input: Str, output: Str, exit_code: u8) {
-  with_tool(() => {
-    expect run_command(args, input: "{input}\n")
-      == CommandResult { exit_code, stdout: "{output}\n" }
-  })
 }
 
 test "a drill comes from a file or from standard input" with scenarios {
@@ -27,24 +17,7 @@ test "a drill comes from a file or from standard input" with scenarios {
   })
 }
 
-test "nothing runs if the drill is missing, empty or has a mistake" with scenarios {
-  with_tool(() => {
-    expect run_command("x") == refusal("\"x\": no such file or folder")
-    expect run_command("", input: "# to do\n") == refusal("the drill has no shots")
-    expect run_command("", input: "0 900 none 1\n0 1400 none 1\n")
-      == refusal("line 2: DEPTH must be a whole number of millimeters from 0 to 1370")
-  })
-}
-
-test "lost output ends the tool with 3" with scenarios {
-  with_tool(() => {
-    process = start_command("drill")
-    process.close_output()
-    expect process.wait_for_exit(1m) == 3
-  })
-}
-
-test "--help prints the usage, and an unknown option is refused" with scenarios {
+test "--help prints the usage" with scenarios {
   help = """
     usage: drill-robot [options] [FILE]
     Plans a table tennis drill, and runs it on a simulated ball machine.
@@ -66,9 +39,8 @@ test "--help prints the usage, and an unknown option is refused" with scenarios 
     right, top-left, top-right, back-left and back-right.
     INTERVAL is seconds since the last ball, and ARC is low, medium or high.
     """
-  expect_output("--help", "", help, exit_code: 0)
   with_tool(() => {
-    expect run_command("--fast") == refusal("unknown option --fast (see --help)")
+    expect run_command("--help") == CommandResult { stdout: "{help}\n" }
   })
 }
 
@@ -76,14 +48,6 @@ test "the help names every kind of spin and every arc" {
   words = drill_help.replace(",", " ").replace(".", " ").words().map(word => "{word}")
   expect drill.SpinKind.all.all(kind => words.has(kind.word))
   expect drill.Arc.all.all(arc => words.has(arc.name))
-}
-
-test "lost help ends the tool with 3" with scenarios {
-  with_tool(() => {
-    process = start_command(each("--help", "-h"))
-    process.close_output()
-    expect process.wait_for_exit(1m) == 3
-  })
 }
 
 const sample: [u8] = embed "../drills/mixed.txt"
@@ -105,61 +69,18 @@ test "--plan prints the same plan and exit code, and stops before the drill" wit
   })
 }
 
-test "a drill that's too large or has an open repeat is refused" with scenarios {
+test "lost output ends the tool with 3" with scenarios {
   with_tool(() => {
-    huge = "{"repeat 1000\n".repeat(4)}0 900 top:30 1\n{"end\n".repeat(4)}"
-    expect run_command("", input: huge)
-      == refusal("a drill with a repeat may come to 100,000 shots at most, counting every round")
-
-    open = "0 900 top:30 1\nrepeat 3\n  repeat 2\n    0 900 back:30 1\n  end\n  rest 20\n"
-    expect run_command("", input: open) == refusal("line 2: this repeat has no end")
-    expect run_command("", input: "rest 5\n") == refusal("the drill has no shots")
+    process = start_command("drill")
+    process.close_output()
+    expect process.wait_for_exit(1m) == 3
   })
 }
 
-test "nothing runs if the speed limit is bad or missing" with scenarios {
+test "lost help ends the tool with 3" with scenarios {
   with_tool(() => {
-    for speed in ["20.01", "0.99", "0", "-5"] {
-      expect run_command("--max-speed {speed} drill")
-        == refusal("--max-speed: must be from 1 to 20 meters a second (see --help)")
-    }
-
-    for speed in ["7.125", "7,5", "fast", "drill"] {
-      expect run_command("--max-speed {speed}", input: two_shots)
-        == refusal("--max-speed has to be a number with at most 2 decimal places (see --help)")
-    }
-
-    expect run_command("drill --max-speed")
-      == refusal("--max-speed needs a value after it: SPEED (see --help)")
-    forgotten = run_command("--max-speed --plan drill")
-    expect forgotten.exit_code == 2 and forgotten.stdout == ""
-    expect forgotten.stderr.contains("--max-speed needs a value")
-  })
-}
-
-test "nothing runs if the speed limit is given twice, even if the values agree" with scenarios {
-  args = each(
-    "--max-speed 8 --max-speed 20",
-    "--max-speed 20 --max-speed=8",
-    "--max-speed bad --max-speed 20",
-    "--max-speed=8 --plan --max-speed 8",
-    "--max-speed=8 drill --max-speed=20",
-  )
-  with_tool(() => {
-    expect run_command(args, input: "-500 1150 top:30 2\n")
-      == refusal("--max-speed was given twice (see --help)")
-  })
-}
-
-test "a drill may last 100 million years, and not a millisecond more" with scenarios {
-  // Each of the 100,000 rounds takes just 1,000 years.
-  rests = "rest 4294967.295\n".repeat(7347)
-  longest = "repeat 100\nrepeat 1000\n{rests}0 900 none 2475283.635\nend\nend\n"
-  with_tool(() => {
-    expect run_command("--plan", input: "{longest}rest 1\n").exit_code == 0
-    for input in ["rest 0.001\n{longest}", longest.replace(".635", ".636")] {
-      expect run_command("", input: input)
-        == refusal("the drill would last more than 100 million years")
-    }
+    process = start_command(each("--help", "-h"))
+    process.close_output()
+    expect process.wait_for_exit(1m) == 3
   })
 }
