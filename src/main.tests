@@ -1,6 +1,7 @@
 // These tests run the real main on a simulated computer. They cover its input, its help and its
 // output as a whole, and end_to_end/ has a file for each other subject.
 import server/scenarios { CommandResult, run_command, start_command }
+import ./end_to_end/printout { saved_printout }
 
 pub const two_shots = "-400 1100 top:40 1.5  # backhand\n400 500 back-left:30 2\n"
 
@@ -14,6 +15,17 @@ test "a drill comes from a file or from standard input" with scenarios {
     from_file = run_command("drill")
     expect from_file.exit_code == 0 and from_file.stdout.contains("2 shots")
     expect run_command("", input: two_shots) == from_file
+  })
+}
+
+test "a file may have a byte-order mark, tabs, CR LF and no end to its last line" with scenarios {
+  text = "\u{feff}# saved on Windows\r\n\r\n"
+    + "\t-300\t400\tback-right:25\t1.5 # short\r\n"
+    + "  300 1000 left:0 1.25\r\n"
+    + "0 700 top-right:20 2"
+  scenarios.run(main, autostart: false, files: [("drills/serve.txt", text)], () => {
+    expect run_command("drills/serve.txt")
+      == CommandResult { stdout: saved_printout("saved_on_windows") }
   })
 }
 

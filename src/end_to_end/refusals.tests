@@ -15,6 +15,28 @@ test "nothing runs if the drill is missing, empty or has a mistake" with scenari
   })
 }
 
+test "the first mistake is reported, with its line's number" with scenarios {
+  with_tool(() => {
+    expect run_command("--plan", input: "# warm-up\n\n0 900 top 40 1\n763 900 none 1\nend\n")
+      == refusal("line 3: expected ACROSS DEPTH SPIN INTERVAL, as in -400 1100 top:40 1.2")
+  })
+}
+
+test "a CR in a comment is refused, since it could hide a shot" with scenarios {
+  with_tool(() => {
+    expect run_command("", input: "0 900 none 1\n0 800 none 1 # second\r0 700 none 1\n") == refusal(
+      "line 2: lines must end with LF or CR LF, and not with CR alone or another line break"
+    )
+  })
+}
+
+test "a repeat that's five deep is refused" with scenarios {
+  with_tool(() => {
+    input = "{"repeat 2\n".repeat(4)}repeat 1\n0 900 none 1\n{"end\n".repeat(5)}"
+    expect run_command("", input: input) == refusal("line 5: repeats may only nest four deep")
+  })
+}
+
 test "a drill that's too large or has an open repeat is refused" with scenarios {
   with_tool(() => {
     huge = "{"repeat 1000\n".repeat(4)}0 900 top:30 1\n{"end\n".repeat(4)}"

@@ -47,3 +47,32 @@ test "a drill may come to 100,000 shots" with scenarios {
   printed = expect_printout("most_shots", input, args: "--plan")
   expect printed.plan_column("times") == "100000"
 }
+
+test "a repeat that's too quick for the feeder waits in every round" with scenarios {
+  input = """
+    0 900 top:20 2
+    repeat 11
+      300 600 top:20 0.3
+    end
+    """
+  printed = expect_printout("waits_in_every_round", input)
+  expect printed.summary() == "Threw 12 of 12 shots in 6.400 s. 11 had to wait, for 1.100 s in all."
+}
+
+test "a shot shows its round of each repeat that it's in, up to four deep" with scenarios {
+  input = """
+    repeat 2
+     repeat 1
+      repeat 2
+       repeat 1
+        -400 800 back:20 1.5
+       end
+      end
+      400 800 back:20 1 high
+     end
+     rest 5
+    end
+    """
+  printed = expect_printout("four_deep", input)
+  expect printed.drill_column("round") == "1.1.1.1 1.1.2.1 1.1 2.1.1.1 2.1.2.1 2.1"
+}

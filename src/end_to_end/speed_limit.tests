@@ -69,3 +69,21 @@ test "the limit is from 1 to 20, and is written like an interval" with scenarios
     }
   })
 }
+
+test "shortcuts, arcs to try and close landings all work under a limit" with scenarios {
+  input = """
+    -200 1000 top-left:25 2
+    -200 1000 left:25 0.6
+    200 1000 right:25 0.6
+    0 1000 top:25 0.2 low
+    0 300 top:30 2 high
+    0 550 top:30 0.4 low
+    """
+  printed =
+    expect_printout("warnings_under_limit", input, args: "--max-speed=7.120 --plan", exit_code: 1)
+  expect printed.plan_column("roll") == "-45 -90 -90 - 0 0"
+  expect printed.warnings() == [
+    "No setting for shot 4: the ball would be faster than the speed limit. Try high.",
+    "Shot 6 lands less than 0.2 s after shot 5.",
+  ]
+}
