@@ -15,12 +15,7 @@ test "a drill with comments, blank lines and Windows line endings" {
 }
 
 test "every shot that's written is read back, in order" (shots: List<Shot>) {
-  lines = shots.map(shot => {
-    interval = Seconds.units(shot.interval_ms)
-    arc = if shot.arc is some(named) { named.name } else { "" }
-    "{shot.spot.across_mm} {shot.spot.depth_mm} {shot.spin.label()} {interval} {arc}"
-  })
-
+  lines = shots.map(shot => samples.line_for(shot))
   expected = shots.map(shot => {
     if shot.spin.turns_per_second == 0 { Shot { ..shot, spin: no_spin } } else { shot }
   })

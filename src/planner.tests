@@ -1,8 +1,6 @@
 import random
-import ./court { Spot }
-import ./drill { Spin, SpinKind }
 import ./machine { Machine }
-import ./samples
+import ./samples { line_for, once_each, random_shots }
 
 fn arcs_for(text: Str, max_speed: SpeedLimit? = none) -> List<Arc?> {
   plan(drill.parse(text), max_speed).steps.map(step => {
@@ -73,24 +71,6 @@ fn Action.setting(self) -> Setting? {
   if self is :throw(setting) { setting } else { none }
 }
 
-fn once_each(shots: [Shot]) -> Drill {
-  Drill { shots, turns: List.filled_by(shots.size, shot => Turn { shot }) }
-}
-
-// Nearly half of the shots have shortcuts, and some are too near the net for a setting.
-fn random_shots(count: Int, seed: u32) -> List<Shot> {
-  var rng = random.new(seed)
-  List.filled_by(count, _ => Shot {
-    spot: Spot { across_mm: rng.below(1525) - 762, depth_mm: rng.below(1371) },
-    spin: if rng.below(4) == 0 {
-      drill.no_spin
-    } else {
-      Spin { kind: SpinKind.all[rng.below(8)], turns_per_second: u16(rng.below(80)) }
-    },
-    interval_ms: u32(400 + rng.below(900)),
-  })
-}
-
 test "no other choice of arcs and shortcuts is better" (seed: u32) {
   set_time_limit(120s)
   shots = random_shots(4, seed)
@@ -111,16 +91,11 @@ test "a long drill never waits longer than it would without shortcuts" (seed: u3
     <= cost_of(shots, without)
 }
 
-fn line_for(shot: Shot, arc: Arc?) -> Text {
-  interval = drill.Seconds.units(shot.interval_ms)
-  name = if arc is some(named) { named.name } else { "" }
-  "{shot.spot.across_mm} {shot.spot.depth_mm} {shot.spin.label()} {interval} {name}"
-}
-
 // Some of the shots name their arc.
 fn random_sample(count: Int, seed: u32) -> samples.Sample {
   var rng = random.new(seed)
-  lines = random_shots(count, seed).map(shot => line_for(shot, Arc.all.get(rng.below(9))))
+  lines =
+    random_shots(count, seed).map(shot => line_for(Shot { ..shot, arc: Arc.all.get(rng.below(9)) }))
   samples.with_repeats(lines, edit rng)
 }
 

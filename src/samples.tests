@@ -1,5 +1,37 @@
 // Random drills for the tests, which are written out here without the parser's help.
 import random
+import ./court { Spot }
+import ./drill { Drill, Seconds, Shot, Spin, SpinKind, Turn }
+
+// Nearly half of the shots have shortcuts, and some are too near the net for a setting.
+pub fn random_shots(
+  count: Int,
+  seed: u32,
+  rate_below: Int = 80,
+  shortest_ms: Int = 400,
+  spread_ms: Int = 900,
+) -> List<Shot> {
+  var rng = random.new(seed)
+  List.filled_by(count, _ => Shot {
+    spot: Spot { across_mm: rng.below(1525) - 762, depth_mm: rng.below(1371) },
+    spin: if rng.below(4) == 0 {
+      drill.no_spin
+    } else {
+      Spin { kind: SpinKind.all[rng.below(8)], turns_per_second: u16(rng.below(rate_below)) }
+    },
+    interval_ms: u32(shortest_ms + rng.below(spread_ms)),
+  })
+}
+
+pub fn once_each(shots: [Shot]) -> Drill {
+  Drill { shots, turns: List.filled_by(shots.size, shot => Turn { shot }) }
+}
+
+pub fn line_for(shot: Shot) -> Text {
+  interval = Seconds.units(shot.interval_ms)
+  arc = if shot.arc is some(named) { named.name } else { "" }
+  "{shot.spot.across_mm} {shot.spot.depth_mm} {shot.spin.label()} {interval} {arc}"
+}
 
 // A line as it comes up, with its rounds as the drill's table shows them. A shot has its position.
 pub data Cue { text: Text, shot: Int?, rounds: Text = "" }

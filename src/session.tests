@@ -1,7 +1,6 @@
-import random
-import ./drill { Drill, Spin, SpinKind }
 import ./guesses
 import ./pose { SpeedLimit, rpm }
+import ./samples { once_each, random_shots }
 import ./search
 
 fn entries_for(text: Str) -> List<Entry> { run(planner.plan(drill.parse(text))) }
@@ -52,18 +51,8 @@ test "a ball can be due after millions of the longest intervals" {
 }
 
 test "in a hurried drill, every ball is good and waits as the plan forecast" (seed: u32) {
-  var rng = random.new(seed)
-  shots = List.filled_by(8, _ => Shot {
-    spot: Spot { across_mm: rng.below(1525) - 762, depth_mm: rng.below(1371) },
-    spin: if rng.below(4) == 0 {
-      drill.no_spin
-    } else {
-      Spin { kind: SpinKind.all[rng.below(8)], turns_per_second: u16(rng.below(110)) }
-    },
-    interval_ms: u32(rng.below(1500)),
-  })
-
-  plan = planner.plan(Drill { shots, turns: List.filled_by(8, shot => Turn { shot }) })
+  shots = random_shots(8, seed, rate_below: 110, shortest_ms: 0, spread_ms: 1500)
+  plan = planner.plan(once_each(shots))
   for i, entry in run(plan) {
     if plan.rows[i].action is :skip(_) { continue }
     :thrown(throw) = entry.outcome else panic("a planned shot wasn't thrown")
