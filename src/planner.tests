@@ -41,72 +41,44 @@ test "the machine has a skipped shot's time, or a rest's, to get ready in" {
   expect arcs_for("0 800 back:40 2\n0 0 none 9\n0 800 top:40 0.9") == [:low, none, :low]
 }
 
-// The total wait, the total height of the arcs and the total degrees from the usual rolls, if each
-// shot is thrown with its setting, or skipped if it has none.
-fn cost_of(shots: [Shot], settings: [Setting?]) -> (Int, Int, Int) {
-  var machine = Machine.new(), wait_ms = 0, height = 0, degrees = 0, spare_ms = 0
+data RealChange { ms: Int, wait_ms: Int }
+
+// Runs the machine through these shots, each with its setting, or skipped if it has none.
+fn real_changes(shots: [Shot], settings: [Setting?]) -> List<RealChange?> {
+  var changes = List<RealChange?>(), machine = Machine.new(), spare_ms = 0
   for i, shot in shots {
     spare_ms += shot.interval_ms
-    setting = settings[i] else continue
-    wait_ms += max(0, machine.change_to(setting.pose).ms - spare_ms)
-    height += setting.arc.clearance_mm
-    degrees += (setting.pose.roll / 1000 - shot.spin.kind.roll_degrees).abs()
+    setting = settings[i] else {
+      changes.push(none)
+      continue
+    }
+
+    ms = machine.change_to(setting.pose).ms
+    changes.push(RealChange { ms, wait_ms: max(ms - spare_ms, 0) })
     machine = Machine.after_ball(setting.pose)
     spare_ms = 0
   }
 
-  (wait_ms, height, degrees)
+  changes
 }
 
-// Tries every combination of settings.
-fn lowest_cost(shots: [Shot], so_far: List<Setting?>) -> (Int, Int, Int) {
-  shot = shots.get(so_far.size) else return cost_of(shots, so_far)
-  solution = solver.solve(shot.spot, shot.spin)
-  :found(settings) = solution else return lowest_cost(shots, so_far + [none])
-  costs = settings.map(setting => lowest_cost(shots, so_far + [some(setting)]))
-  costs.min() else panic("no settings")
+// The total wait, the total height of the arcs and the total degrees from the usual rolls.
+fn cost_of(shots: [Shot], settings: [Setting?]) -> (Int, Int, Int) {
+  var height = 0, degrees = 0
+  for i, shot in shots {
+    setting = settings[i] else continue
+    height += setting.arc.clearance_mm
+    degrees += (setting.pose.roll / 1000 - shot.spin.kind.roll_degrees).abs()
+  }
+
+  (real_changes(shots, settings).sum(change => change?.wait_ms else 0), height, degrees)
 }
 
 fn Action.setting(self) -> Setting? {
   if self is :throw(setting) { setting } else { none }
 }
 
-test "no other choice of arcs and shortcuts is better" (seed: u32) {
-  set_time_limit(120s)
-  shots = random_shots(4, seed)
-  expect cost_of(shots, plan(once_each(shots)).steps.map(step => step.action.setting()))
-    == lowest_cost(shots, [])
-}
-
-test "a long drill never waits longer than it would without shortcuts" (seed: u32) {
-  shots = random_shots(30, seed)
-  usual: List<Solution> = shots.map(shot => match solver.solve(shot.spot, shot.spin) {
-    :found(settings) => :found(settings.filter(setting => setting.roll_offset == 0))
-    :not_found(obstacle) => :not_found(obstacle)
-  })
-
-  without = choose(usual, once_each(shots).turns, due_times(once_each(shots), usual))
-    .map(action => action.setting())
-  expect cost_of(shots, plan(once_each(shots)).steps.map(step => step.action.setting()))
-    <= cost_of(shots, without)
-}
-
-// Some of the shots name their arc.
-fn random_sample(count: Int, seed: u32) -> samples.Sample {
-  var rng = random.new(seed)
-  lines =
-    random_shots(count, seed).map(shot => line_for(Shot { ..shot, arc: Arc.all.get(rng.below(9)) }))
-  samples.with_repeats(lines, edit rng)
-}
-
-// Returns the shots of a drill with every round written out, and each rest added to an interval.
-fn written_out(sample: samples.Sample) -> List<Shot> {
-  plain = drill.parse(sample.written_out())
-  plain.turns.map(turn => {
-    shot = plain.shots[turn.shot]
-    Shot { ..shot, interval_ms: u32(shot.interval_ms + turn.rest_ms) }
-  })
-}
+fn Plan.settings(self) -> List<Setting?> { @steps.map(step => step.action.setting()) }
 
 // How fast a setting's ball would leave with both wheels 4 rpm fast, in meters a second.
 fn top_speed(setting: Setting) -> F64 {
@@ -131,6 +103,42 @@ fn combinations(shots: [Shot], max_speed: SpeedLimit?) -> List<List<Setting?>> {
     .flat_map(before => choices.map(choice => before + [choice]))
 }
 
+test "no other choice of arcs and shortcuts is better" (seed: u32) {
+  set_time_limit(120s)
+  shots = random_shots(4, seed)
+  costs = combinations(shots, max_speed: none).map(choice => cost_of(shots, choice))
+  expect cost_of(shots, plan(once_each(shots)).settings()) == costs.min()
+}
+
+test "a long drill never waits longer than it would without shortcuts" (seed: u32) {
+  shots = random_shots(30, seed)
+  usual: List<Solution> = shots.map(shot => match solver.solve(shot.spot, shot.spin) {
+    :found(settings) => :found(settings.filter(setting => setting.roll_offset == 0))
+    :not_found(obstacle) => :not_found(obstacle)
+  })
+
+  without = choose(usual, once_each(shots).turns, due_times(once_each(shots), usual))
+    .map(action => action.setting())
+  expect cost_of(shots, plan(once_each(shots)).settings()) <= cost_of(shots, without)
+}
+
+// Some of the shots name their arc.
+fn random_sample(count: Int, seed: u32) -> samples.Sample {
+  var rng = random.new(seed)
+  lines =
+    random_shots(count, seed).map(shot => line_for(Shot { ..shot, arc: Arc.all.get(rng.below(9)) }))
+  samples.with_repeats(lines, edit rng)
+}
+
+// Returns the shots of a drill with every round written out, and each rest added to an interval.
+fn written_out(sample: samples.Sample) -> List<Shot> {
+  plain = drill.parse(sample.written_out())
+  plain.turns.map(turn => {
+    shot = plain.shots[turn.shot]
+    Shot { ..shot, interval_ms: u32(shot.interval_ms + turn.rest_ms) }
+  })
+}
+
 fn expect_best_plan(seed: u32, max_speed: SpeedLimit?) {
   sample = random_sample(3, seed)
   parsed = drill.parse(sample.text())
@@ -138,8 +146,7 @@ fn expect_best_plan(seed: u32, max_speed: SpeedLimit?) {
   lines = sample.cues.filter_map(cue => cue.shot)
   costs = combinations(parsed.shots, max_speed)
     .map(choice => cost_of(shots, lines.map(line => choice[line])))
-  planned = plan(parsed, max_speed).steps.map(step => step.action.setting())
-  expect cost_of(shots, planned) == costs.min()
+  expect cost_of(shots, plan(parsed, max_speed).settings()) == costs.min()
 }
 
 test "no other setting for each line is better, counting every round" (seed: u32) {
@@ -159,21 +166,13 @@ test "a row has its shot's number of turns, its longest change and its longest w
   sample = random_sample(8, seed)
   rows = plan(drill.parse(sample.text())).rows
   lines = sample.cues.filter_map(cue => cue.shot)
-  var changes = rows.map(_ => List<(Int, Int)>()), machine = Machine.new(), spare_ms = 0
-  for i, shot in written_out(sample) {
-    spare_ms += shot.interval_ms
-    setting = rows[lines[i]].action.setting() else continue
-    change_ms = machine.change_to(setting.pose).ms
-    changes[lines[i]].push((change_ms, max(change_ms - spare_ms, 0)))
-    machine = Machine.after_ball(setting.pose)
-    spare_ms = 0
-  }
-
+  changes = real_changes(written_out(sample), lines.map(line => rows[line].action.setting()))
   for line, row in rows {
+    own_changes = List.filled_by(lines.size, i => if lines[i] == line { changes[i] } else { none })
     expect row.forecast == Forecast {
       times: lines.count(other => other == line),
-      change_ms: changes[line].map(change => change.0).max() else 0,
-      wait_ms: changes[line].map(change => change.1).max() else 0,
+      change_ms: own_changes.filter_map(change => change?.ms).max() else 0,
+      wait_ms: own_changes.filter_map(change => change?.wait_ms).max() else 0,
     }
   }
 }
