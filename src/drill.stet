@@ -9,7 +9,7 @@
 
 must not panic
 
-part turns, written_out
+part turns, copied_rounds
 
 import ./court { Across, Depth, Spot }
 

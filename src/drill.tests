@@ -1,5 +1,5 @@
 import random
-import ./samples
+import ./random_drills
 
 test "a drill with comments, blank lines and Windows line endings" {
   shots =
@@ -15,7 +15,7 @@ test "a drill with comments, blank lines and Windows line endings" {
 }
 
 test "every shot that's written is read back, in order" (shots: List<Shot>) {
-  lines = shots.map(shot => samples.line_for(shot))
+  lines = shots.map(shot => random_drills.line_for(shot))
   expected = shots.map(shot => {
     if shot.spin.turns_per_second == 0 { Shot { ..shot, spin: no_spin } } else { shot }
   })
@@ -155,11 +155,12 @@ test "rests add up in every round, until the clock couldn't count them" {
 
 test "shots and rests come up just as if every round were written out" (seed: u32) {
   var rng = random.new(seed)
-  sample = samples.with_repeats(List.filled_by(1 + rng.below(8), i => "{i} 900 none 1"), edit rng)
-  drill = parse(sample.text())
-  plain = parse(sample.written_out())
+  drawn =
+    random_drills.with_repeats(List.filled_by(1 + rng.below(8), i => "{i} 900 none 1"), edit rng)
+  drill = parse(drawn.text())
+  plain = parse(drawn.text_without_repeats())
   expect drill.turns.map(turn => drill.shots[turn.shot]) == plain.shots
   expect drill.turns.map(turn => turn.rest_ms) == plain.turns.map(turn => turn.rest_ms)
   expect drill.turns.map(turn => turn.rounds.map(round => "{round}").join("."))
-    == sample.shot_cues().map(cue => cue.rounds)
+    == drawn.shot_lines().map(line => line.rounds)
 }

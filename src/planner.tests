@@ -1,6 +1,6 @@
 import random
 import ./machine { Machine }
-import ./samples { line_for, once_each, random_shots }
+import ./random_drills { DrawnDrill, line_for, once_each, random_shots }
 
 fn arcs_for(text: Str, max_speed: SpeedLimit? = none) -> List<Arc?> {
   plan(drill.parse(text), max_speed).steps.map(step => {
@@ -123,16 +123,16 @@ test "a long drill never waits longer than it would without shortcuts" (seed: u3
 }
 
 // Some of the shots name their arc.
-fn random_sample(count: Int, seed: u32) -> samples.Sample {
+fn random_drill(count: Int, seed: u32) -> DrawnDrill {
   var rng = random.new(seed)
   lines =
     random_shots(count, seed).map(shot => line_for(Shot { ..shot, arc: Arc.all.get(rng.below(9)) }))
-  samples.with_repeats(lines, edit rng)
+  random_drills.with_repeats(lines, edit rng)
 }
 
 // Returns the shots of a drill with every round written out, and each rest added to an interval.
-fn written_out(sample: samples.Sample) -> List<Shot> {
-  plain = drill.parse(sample.written_out())
+fn shots_as_run(drawn: DrawnDrill) -> List<Shot> {
+  plain = drill.parse(drawn.text_without_repeats())
   plain.turns.map(turn => {
     shot = plain.shots[turn.shot]
     Shot { ..shot, interval_ms: u32(shot.interval_ms + turn.rest_ms) }
@@ -140,10 +140,10 @@ fn written_out(sample: samples.Sample) -> List<Shot> {
 }
 
 fn expect_best_plan(seed: u32, max_speed: SpeedLimit?) {
-  sample = random_sample(3, seed)
-  parsed = drill.parse(sample.text())
-  shots = written_out(sample)
-  lines = sample.cues.filter_map(cue => cue.shot)
+  drawn = random_drill(3, seed)
+  parsed = drill.parse(drawn.text())
+  shots = shots_as_run(drawn)
+  lines = drawn.as_run.filter_map(line => line.shot)
   costs = combinations(parsed.shots, max_speed)
     .map(choice => cost_of(shots, lines.map(line => choice[line])))
   expect cost_of(shots, plan(parsed, max_speed).settings()) == costs.min()
@@ -163,10 +163,10 @@ test "nor is any other that's slow enough, under a limit" (seed: u32, limit: Tig
 }
 
 test "a row has its shot's number of turns, its longest change and its longest wait" (seed: u32) {
-  sample = random_sample(8, seed)
-  rows = plan(drill.parse(sample.text())).rows
-  lines = sample.cues.filter_map(cue => cue.shot)
-  changes = real_changes(written_out(sample), lines.map(line => rows[line].action.setting()))
+  drawn = random_drill(8, seed)
+  rows = plan(drill.parse(drawn.text())).rows
+  lines = drawn.as_run.filter_map(line => line.shot)
+  changes = real_changes(shots_as_run(drawn), lines.map(line => rows[line].action.setting()))
   for line, row in rows {
     own_changes = List.filled_by(lines.size, i => if lines[i] == line { changes[i] } else { none })
     expect row.forecast == Forecast {

@@ -4,7 +4,7 @@ import ./drill { Spin, SpinKind, Turn }
 import ./flight { Crossing, Flight }
 import ./float_model { plain_flight }
 import ./pose { Pose, SpeedLimit }
-import ./samples
+import ./random_drills
 
 // These records are made by hand, so that every figure in the output can be worked out by hand.
 const shot = Shot {
@@ -104,7 +104,7 @@ test "a plan ends with just the pairs of balls that land too close, once each an
   var rng = random.new(seed)
   lines = List.filled_by(12, _ => crowded_shot(edit rng))
   max_speed: SpeedLimit? = if rng.below(3) == 0 { 8 } else { none }
-  plan = planner.plan(drill.parse(samples.with_repeats(lines, edit rng).text()), max_speed)
+  plan = planner.plan(drill.parse(random_drills.with_repeats(lines, edit rng).text()), max_speed)
   printed = plan_text(plan)
   warnings = printed.lines()[first_row + lines.size..].filter(line => not line.is_empty())
 

@@ -1,6 +1,6 @@
 import ./guesses
 import ./pose { SpeedLimit, rpm }
-import ./samples { once_each, random_shots }
+import ./random_drills { once_each, random_shots }
 import ./search
 
 fn entries_for(text: Str) -> List<Entry> { run(planner.plan(drill.parse(text))) }

@@ -4,24 +4,24 @@ import ../main { with_tool }
 import ./printout { expect_printout }
 
 // The depth is how a test recognizes the shot in a row of the output.
-table Sample | line: Str            | depth_mm: Int? {
-  drive      | "-400 1100 top:40 1" | 1100
-  push       | "300 400 back:30 1"  | 400
-  hurried    | "0 800 left:20 0"    | 800
-  at_the_net | "0 5 none 1"         | none
+table KnownShot | line: Str            | depth_mm: Int? {
+  drive         | "-400 1100 top:40 1" | 1100
+  push          | "300 400 back:30 1"  | 400
+  hurried       | "0 800 left:20 0"    | 800
+  at_the_net    | "0 5 none 1"         | none
 }
 
-type Samples = List<Sample> where 1 <= it.size <= 12
+type KnownShots = List<KnownShot> where 1 <= it.size <= 12
 
-test "each shot has its row in order, and only those reported first are skipped" (samples: Samples)
+test "each shot has its row in order, and only those reported first are skipped" (shots: KnownShots)
     with scenarios {
   with_tool(() => {
-    ran = run_command("", input: samples.map(shot => shot.line).join("\n"))
-    expect ran.exit_code == if samples.has(:at_the_net) { 1 } else { 0 }
+    ran = run_command("", input: shots.map(shot => shot.line).join("\n"))
+    expect ran.exit_code == if shots.has(:at_the_net) { 1 } else { 0 }
 
     (plan, some(drill_part)) = ran.stdout.cut_text("\nDrill\n\n") else panic("no drill")
     rows = drill_part.lines()
-    for i, shot in samples {
+    for i, shot in shots {
       row = rows[i + 2]
       cells = row.words().list()
       expect cells[0] == "{i + 1}"
@@ -33,11 +33,11 @@ test "each shot has its row in order, and only those reported first are skipped"
 
       // A hurried shot only has time to spare if it gets a skipped shot's.
       if shot is :hurried {
-        expect row.contains("waited") == (samples.get(i - 1) != :at_the_net)
+        expect row.contains("waited") == (shots.get(i - 1) != :at_the_net)
       }
     }
 
-    expect rows[samples.size + 2] == ""
+    expect rows[shots.size + 2] == ""
   })
 }
 

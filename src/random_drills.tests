@@ -1,4 +1,5 @@
-// Random drills for the tests, which are written out here without the parser's help.
+// Random shots and drills for the tests. A drill's rounds are written out here without the
+// parser's help.
 import random
 import ./court { Spot }
 import ./drill { Drill, Seconds, Shot, Spin, SpinKind, Turn }
@@ -34,51 +35,59 @@ pub fn line_for(shot: Shot) -> Text {
 }
 
 // A line as it comes up, with its rounds as the drill's table shows them. A shot has its position.
-pub data Cue { text: Text, shot: Int?, rounds: Text = "" }
+pub data DrawnLine { text: Text, shot: Int?, rounds: Text = "" }
 
-pub data Sample { lines: List<Text> = [], shots: Int = 0, cues: List<Cue> = [] }
+// The lines are as the coach writes them, and `as_run` has every round written out.
+pub data DrawnDrill { lines: List<Text> = [], shots: Int = 0, as_run: List<DrawnLine> = [] }
 
 // Returns a drill with these shots in order, and with rests and repeats among them.
-pub fn with_repeats(shots: [Text], edit rng: random.Rng) -> Sample {
-  var sample = Sample {}
-  sample.cues = sample.add(shots, 4, edit rng)
-  sample
+pub fn with_repeats(shots: [Text], edit rng: random.Rng) -> DrawnDrill {
+  var drawn = DrawnDrill {}
+  drawn.as_run = drawn.add(shots, 4, edit rng)
+  drawn
 }
 
-fn Sample.add(edit self, shots: [Text], depth_left: Int, edit rng: random.Rng) -> List<Cue> {
-  var cues = @maybe_rest(edit rng)
+fn DrawnDrill.add(
+  edit self,
+  shots: [Text],
+  depth_left: Int,
+  edit rng: random.Rng,
+) -> List<DrawnLine> {
+  var as_run = @maybe_rest(edit rng)
   if depth_left > 0 and rng.below(5) < 2 {
     count = 1 + rng.below(3)
     @lines.push("repeat {count}")
     body = @add(shots, depth_left - 1, edit rng)
     @lines.push("end")
     for round in 1..=count {
-      for cue in body {
-        cues.push(Cue { ..cue, rounds: "{round}.{cue.rounds}".trim_suffix(".") })
+      for line in body {
+        as_run.push(DrawnLine { ..line, rounds: "{round}.{line.rounds}".trim_suffix(".") })
       }
     }
   } else if shots is [text] {
     @lines.push(text)
-    cues.push(Cue { text, shot: @shots })
+    as_run.push(DrawnLine { text, shot: @shots })
     @shots += 1
   } else {
     middle = 1 + rng.below(shots.size - 1)
-    cues += @add(shots[..middle], depth_left, edit rng)
-    cues += @add(shots[middle..], depth_left, edit rng)
+    as_run += @add(shots[..middle], depth_left, edit rng)
+    as_run += @add(shots[middle..], depth_left, edit rng)
   }
 
-  cues + @maybe_rest(edit rng)
+  as_run + @maybe_rest(edit rng)
 }
 
-fn Sample.maybe_rest(edit self, edit rng: random.Rng) -> List<Cue> {
+fn DrawnDrill.maybe_rest(edit self, edit rng: random.Rng) -> List<DrawnLine> {
   if rng.below(6) > 0 { return [] }
   text = "rest 0.{rng.below(400).zero_pad(3)}"
   @lines.push(text)
-  [Cue { text, shot: none }]
+  [DrawnLine { text, shot: none }]
 }
 
-pub fn Sample.text(self) -> Text { @lines.join("\n") }
+pub fn DrawnDrill.text(self) -> Text { @lines.join("\n") }
 
-pub fn Sample.written_out(self) -> Text { @cues.map(cue => cue.text).join("\n") }
+pub fn DrawnDrill.text_without_repeats(self) -> Text { @as_run.map(line => line.text).join("\n") }
 
-pub fn Sample.shot_cues(self) -> List<Cue> { @cues.filter(cue => cue.shot is not none) }
+pub fn DrawnDrill.shot_lines(self) -> List<DrawnLine> {
+  @as_run.filter(line => line.shot is not none)
+}
