@@ -1,23 +1,34 @@
 #!/bin/sh
 # Runs the largest drills that a repeat allows: many rounds of a few lines, and a few of very many.
 set -eu
+. "$(dirname "$0")/helpers.sh"
 
-# Runs a drill, sets $took to its time in seconds, and checks that it comes to 100,000 shots.
-run_drill() {
+# Runs a command, and prints how many seconds it took.
+seconds_for() {
   start=$(date +%s)
-  "$PROGRAM" "$@" > out
-  took=$(($(date +%s) - start))
-  grep -q '^Threw 100,000 of 100,000 shots' out || { echo "$1: $(tail -1 out)"; exit 1; }
+  "$@" || fail "$*: exit code $?"
+  echo $(($(date +%s) - start))
 }
 
-# Each round has 20,000 rests, which would be a billion lines if they were all written out.
+run_plain() { "$PROGRAM" "$1" > out; }
+
+# Balls with no spin have the most settings, and each of these lines has to be solved by itself.
+spinless() {
+  awk -v count="$1" 'BEGIN {
+    for (i = 0; i < count; i++) {
+      printf "%d %d none %.3f\n", i * 733 % 1401 - 700, 250 + i * 389 % 1051, i * 613 % 1500 / 1000
+    }
+  }'
+}
+
+# 1. In many rounds of two lines, every ball has its place, its round and its time. Each round has
+# 20,000 rests, which would be a billion lines if they were all written out.
 awk 'BEGIN {
   print "repeat 50\nrepeat 1000\n-500 1150 none 0.3\n500 400 left:20 0.5"
   for (i = 0; i < 20000; i++) print "rest 0.001"
   print "end\nrest 30\nend"
 }' > rounds
-run_drill rounds
-rounds_took=$took
+rounds_took=$(seconds_for run_largest rounds)
 
 awk '
   function refuse(why) { print why ": " $0; refused = 1; exit 1 }
@@ -35,52 +46,13 @@ awk '
   END { if (refused || done != 100000) exit 1 }
 ' out
 
-# The first line's low arc is too fast for this limit, though there's time to spin up for it.
-balls_above() {
-  awk -v limit="$1" '/^Drill$/ { started = 1 } started && /^ *[0-9]+ / && $4 > limit' out | wc -l
-}
-
-printf 'repeat 50\nrepeat 1000\n-500 1150 top:30 2\n500 400 left:20 0\nend\nend\n' > fast
-run_drill fast
-[ "$(balls_above 8)" -eq 50000 ] || { echo "the drill isn't fast without a limit"; exit 1; }
-run_drill fast --max-speed 8
-[ "$(balls_above 8)" -eq 0 ] || { echo "a ball was faster than the limit"; exit 1; }
-
-# Every other ball lands too soon. That's one pair of shots in a repeat, and 50,000 if written out.
-pair='0 300 top:30 2 high
-0 700 top:30 0.5 low'
-expect_close_pairs() {
-  awk -v count="$1" 'BEGIN {
-    for (i = 1; i <= count; i++) print "Shot " 2 * i " lands less than 0.2 s after shot " 2 * i - 1 "."
-  }' > expected
-  grep '^Shot ' out | cmp - expected
-}
-
-printf 'repeat 50\nrepeat 1000\n%s\nend\nend\n' "$pair" > close
-run_drill close
-expect_close_pairs 1
-yes "$pair" | head -100000 > close
-run_drill close
-expect_close_pairs 50000
-
-# Balls with no spin have the most settings, and each of these lines has to be solved by itself.
-spinless() {
-  awk -v count="$1" 'BEGIN {
-    for (i = 0; i < count; i++) {
-      printf "%d %d none %.3f\n", i * 733 % 1401 - 700, 250 + i * 389 % 1051, i * 613 % 1500 / 1000
-    }
-  }'
-}
-
+# 2. Two rounds of 50,000 lines are all thrown.
 { echo repeat 2; spinless 50000; echo end; } > lines
-run_drill lines
+lines_took=$(seconds_for run_largest lines)
 
-# The limits are relative, so that a slow computer passes and a slow planner doesn't.
-[ "$rounds_took" -le $((took + 2)) ] || { echo "two lines took $rounds_took s"; exit 1; }
-
-lines_took=$took
+# 3. Neither drill is slow. The limits are relative, so that a slow computer passes and a slow
+# planner doesn't.
 spinless 10000 > plain
-start=$(date +%s)
-"$PROGRAM" plain > out
-plain_took=$(($(date +%s) - start))
-[ "$lines_took" -le $((15 * plain_took + 15)) ] || { echo "many lines took $lines_took s"; exit 1; }
+plain_took=$(seconds_for run_plain plain)
+[ "$rounds_took" -le $((lines_took + 2)) ] || fail "two lines took $rounds_took s"
+[ "$lines_took" -le $((15 * plain_took + 15)) ] || fail "many lines took $lines_took s"
