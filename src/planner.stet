@@ -105,10 +105,7 @@ pub fn plan(drill: Drill, max_speed: SpeedLimit? = none) -> Plan {
   }
 
   // A shot is skipped only if it has no setting that's slow enough, and otherwise gets one that is.
-  claim every row in result.rows {
-    solution = solver.solve(row.shot.spot, row.shot.spin, row.shot.arc)
-    is_offered(row.action, solution.limited_to(max_speed))
-  }
+  claim every row in result.rows { is_offered(row.action, solution_for(row.shot, max_speed)) }
 
   claim every step in result.steps {
     if step.action is :throw(setting) {
@@ -131,8 +128,8 @@ pub fn plan(drill: Drill, max_speed: SpeedLimit? = none) -> Plan {
   claim every row in result.rows {
     if row.action is :skip(_) {
       every arc: Arc {
-        if solver.solve(row.shot.spot, row.shot.spin, arc) returns solution {
-          row.arcs_to_try.has(arc) == (solution.limited_to(max_speed) is :found(_))
+        if solution_for(Shot { ..row.shot, arc }, max_speed) returns solution {
+          row.arcs_to_try.has(arc) == (solution is :found(_))
         }
       }
     }
@@ -144,13 +141,12 @@ pub fn plan(drill: Drill, max_speed: SpeedLimit? = none) -> Plan {
   // No other plan waits less, and that includes every plan without shortcuts.
   claim waits_least(
     result.rows.map(row => row.action),
-    drill.shots.map(shot => solver.solve(shot.spot, shot.spin, shot.arc).limited_to(max_speed)),
+    drill.shots.map(shot => solution_for(shot, max_speed)),
     drill.turns,
     result.steps.map(step => step.due_ms),
   )
 
-  solutions =
-    drill.shots.map(shot => solver.solve(shot.spot, shot.spin, shot.arc).limited_to(max_speed))
+  solutions = drill.shots.map(shot => solution_for(shot, max_speed))
   due_ms = due_times(drill, solutions)
   actions = choose(solutions, drill.turns, due_ms)
   steps = List.filled_by(drill.turns.size, i => {
@@ -169,14 +165,20 @@ pub fn plan(drill: Drill, max_speed: SpeedLimit? = none) -> Plan {
   Plan { rows, steps, close_landings: find_close_landings(steps, actions) }
 }
 
+// Returns a shot's settings that are slow enough, on its arc if it names one.
+fn solution_for(shot: Shot, max_speed: SpeedLimit?) -> Solution {
+  // The plan's claims call this too, so a slip in its body would otherwise change both.
+  claim result == solver.solve(shot.spot, shot.spin, shot.arc).limited_to(max_speed)
+
+  solver.solve(shot.spot, shot.spin, shot.arc).limited_to(max_speed)
+}
+
 // Returns the arcs on which a skipped shot would be thrown.
 fn other_arcs(shot: Shot, max_speed: SpeedLimit?) -> List<Arc> {
   claim every arc: Arc {
-    if solver.solve(shot.spot, shot.spin, shot.arc) returns tried
-        and solver.solve(shot.spot, shot.spin, arc) returns other {
-      if tried.limited_to(max_speed) is :not_found(_) {
-        result.has(arc) == (other.limited_to(max_speed) is :found(_))
-      }
+    if solution_for(shot, max_speed) returns tried
+        and solution_for(Shot { ..shot, arc }, max_speed) returns other {
+      if tried is :not_found(_) { result.has(arc) == (other is :found(_)) }
     }
   } by {
     solver.naming_saves_no_shot(shot.spot, shot.spin, arc, max_speed)
@@ -184,7 +186,7 @@ fn other_arcs(shot: Shot, max_speed: SpeedLimit?) -> List<Arc> {
 
   named = shot.arc else return []
   Arc.all.filter(arc => {
-    arc != named and solver.solve(shot.spot, shot.spin, arc).limited_to(max_speed) is :found(_)
+    arc != named and solution_for(Shot { ..shot, arc }, max_speed) is :found(_)
   })
 }
 
