@@ -108,7 +108,7 @@ fn run(options: Options) -> u8 {
 
   claim if succeeds {
     any planner.plan(_, _) returned plan {
-      result == Int(plan.rows.any(row => row.action is :skip(_)))
+      result == Int(plan.rows.any(row => row.action is :skip(_, _)))
     }
   }
 
@@ -136,7 +136,7 @@ fn run(options: Options) -> u8 {
   plan = planner.plan(read_drill(options.file), options.max_speed)
   print_plan(plan)
   if not options.plan { print("\n{report.drill_text(session.run(plan))}") }
-  if plan.rows.any(row => row.action is :skip(_)) { 1 } else { 0 }
+  if plan.rows.any(row => row.action is :skip(_, _)) { 1 } else { 0 }
 }
 
 // Prints the message on standard error, with any control characters escaped, and returns the code.

@@ -13,14 +13,15 @@ import ./machine { Millis }
 import ./pose { Pose, SpeedLimit, has_room_under }
 import ./solver { Obstacle, Setting, Solution }
 
-pub type Action = throw(Setting) | skip(Obstacle)
+// A skip has its reason, and the arcs on which the shot would be thrown.
+pub type Action = throw(Setting) | skip(Obstacle, arcs_to_try: List<Arc>)
 
 // How often a shot comes up, and its longest change and longest wait. It supposes that each ball
 // leaves exactly on its setting.
 pub data Forecast { times: Size = 0, change_ms: Int = 0, wait_ms: Int = 0 }
 
-// What's done with a shot, in all of its turns. Only one that's skipped has any arcs to try.
-pub data Row { shot: Shot, action: Action, forecast: Forecast, arcs_to_try: List<Arc> = [] }
+// What's done with a shot, in all of its turns.
+pub data Row { shot: Shot, action: Action, forecast: Forecast }
 
 // A turn is due this long after the last ball, or after the start if there was none.
 pub data Step { turn: Turn, shot: Shot, due_ms: Millis, action: Action }
@@ -39,7 +40,7 @@ pub spec fn keeps_intervals(steps: [Step]) -> Bool {
 
 // The time that skipped shots pass on to the step at this position.
 pub spec fn skipped_ms(steps: [Step], at: Int) -> Int {
-  if steps.get(at - 1) is some(before) and before.action is :skip(_) { before.due_ms } else { 0 }
+  if steps.get(at - 1) is some(before) and before.action is :skip(_, _) { before.due_ms } else { 0 }
 }
 
 // Whether these actions could be a plan: each shot that has settings is thrown with one of them.
@@ -50,7 +51,7 @@ spec fn is_possible(actions: [Action], solutions: [Solution]) -> Bool {
 spec fn is_offered(action: Action, solution: Solution) -> Bool {
   match action {
     :throw(setting) => solution is :found(settings) and settings.has(setting)
-    :skip(obstacle) => solution == :not_found(obstacle)
+    :skip(obstacle, _) => solution == :not_found(obstacle)
   }
 }
 
@@ -126,16 +127,15 @@ pub fn plan(drill: Drill, max_speed: SpeedLimit? = none) -> Plan {
 
   // A skipped shot's arcs to try are just those that it could name and be thrown on, lowest first.
   claim every row in result.rows {
-    if row.action is :skip(_) {
-      every arc: Arc {
+    if row.action is :skip(_, arcs) {
+      are_rising(arcs) and every arc: Arc {
         if solution_for(Shot { ..row.shot, arc }, max_speed) returns solution {
-          row.arcs_to_try.has(arc) == (solution is :found(_))
+          arcs.has(arc) == (solution is :found(_))
         }
       }
     }
   }
 
-  claim every row in result.rows { are_rising(row.arcs_to_try) }
   claim are_close_landings(result.close_landings, result.steps)
 
   // No other plan waits less, and that includes every plan without shortcuts.
@@ -148,7 +148,7 @@ pub fn plan(drill: Drill, max_speed: SpeedLimit? = none) -> Plan {
 
   solutions = drill.shots.map(shot => solution_for(shot, max_speed))
   due_ms = due_times(drill, solutions)
-  actions = choose(solutions, drill.turns, due_ms)
+  actions = choose(drill, solutions, due_ms, max_speed)
   steps = List.filled_by(drill.turns.size, i => {
     turn = drill.turns[i]
     Step { turn, shot: drill.shots[turn.shot], due_ms: due_ms[i], action: actions[turn.shot] }
@@ -159,7 +159,6 @@ pub fn plan(drill: Drill, max_speed: SpeedLimit? = none) -> Plan {
     shot: drill.shots[i],
     action: actions[i],
     forecast: forecasts[i],
-    arcs_to_try: if actions[i] is :skip(_) { other_arcs(drill.shots[i], max_speed) } else { [] },
   })
 
   Plan { rows, steps, close_landings: find_close_landings(steps, actions) }
@@ -174,7 +173,7 @@ fn solution_for(shot: Shot, max_speed: SpeedLimit?) -> Solution {
 }
 
 // Returns the arcs on which a skipped shot would be thrown.
-fn other_arcs(shot: Shot, max_speed: SpeedLimit?) -> List<Arc> {
+fn arcs_to_try(shot: Shot, max_speed: SpeedLimit?) -> List<Arc> {
   claim every arc: Arc {
     if solution_for(shot, max_speed) returns tried
         and solution_for(Shot { ..shot, arc }, max_speed) returns other {
@@ -184,6 +183,7 @@ fn other_arcs(shot: Shot, max_speed: SpeedLimit?) -> List<Arc> {
     solver.naming_saves_no_shot(shot.spot, shot.spin, arc, max_speed)
   }
 
+  // A shot that names no arc has been tried on all three already.
   named = shot.arc else return []
   Arc.all.filter(arc => {
     arc != named and solution_for(Shot { ..shot, arc }, max_speed) is :found(_)
@@ -213,26 +213,34 @@ fn due_times(drill: Drill, solutions: [Solution]) -> List<Millis> {
 }
 
 // Returns an action for each shot.
-fn choose(solutions: [Solution], turns: [Turn], due_ms: [Millis]) -> List<Action> {
-  proved require due_ms.size == turns.size
+fn choose(
+  drill: Drill,
+  solutions: [Solution],
+  due_ms: [Millis],
+  max_speed: SpeedLimit?,
+) -> List<Action> {
+  proved require solutions.size == drill.shots.size and due_ms.size == drill.turns.size
   proved require every solution in solutions {
     if solution is :found(settings) { settings.size > 0 }
   }
 
-  claim waits_least(result, solutions, turns, due_ms)
+  claim waits_least(result, solutions, drill.turns, due_ms)
+  claim every i, action in result {
+    if action is :skip(_, arcs) { arcs == arcs_to_try(drill.shots[i], max_speed) }
+  }
 
   offers: List<List<Setting>> =
     solutions.map(solution => if solution is :found(settings) { settings } else { [] })
-  tallies = tally_changes(offers, turns, due_ms)
+  tallies = tally_changes(offers, drill.turns, due_ms)
   picks = cheapest.choose(offers, tallies)
   actions = List.filled_by(solutions.size, i => match solutions[i] {
     :found(settings) => Action.throw(settings[picks[i]])
-    :not_found(obstacle) => :skip(obstacle)
+    :not_found(obstacle) => :skip(obstacle, arcs_to_try(drill.shots[i], max_speed))
   })
 
   prove every other: List<Action> {
     if is_possible(other, solutions) {
-      total_wait_ms(turns, due_ms, actions) <= total_wait_ms(turns, due_ms, other)
+      total_wait_ms(drill.turns, due_ms, actions) <= total_wait_ms(drill.turns, due_ms, other)
     }
   } by {
     other_picks = picks_for(other, offers)

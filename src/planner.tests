@@ -117,9 +117,10 @@ test "a long drill never waits longer than it would without shortcuts" (seed: u3
     :not_found(obstacle) => :not_found(obstacle)
   })
 
-  without = choose(usual, once_each(shots).turns, due_times(once_each(shots), usual))
-    .map(action => action.setting())
-  expect cost_of(shots, plan(once_each(shots)).settings()) <= cost_of(shots, without)
+  drawn = once_each(shots)
+  without =
+    choose(drawn, usual, due_times(drawn, usual), max_speed: none).map(action => action.setting())
+  expect cost_of(shots, plan(drawn).settings()) <= cost_of(shots, without)
 }
 
 // Some of the shots name their arc.

@@ -82,11 +82,15 @@ const plan_columns: List<Column> = [
 spec fn skip_lines(rows: [Row]) -> [u8] {
   row = rows.last() else return []
   skip_lines(rows[..rows.size - 1])
-    + if row.action is :skip(obstacle) { skip_line(rows.size, row, obstacle) } else { [] }
+    + if row.action is :skip(obstacle, arcs) {
+      skip_line(rows.size, row.shot, obstacle, arcs)
+    } else {
+      []
+    }
 }
 
-spec fn skip_line(number: Int, row: Row, obstacle: Obstacle) -> [u8] {
-  reason = obstacle.reason(row.shot.arc).bytes + "." + advice(row.arcs_to_try)
+spec fn skip_line(number: Int, shot: Shot, obstacle: Obstacle, arcs_to_try: [Arc]) -> [u8] {
+  reason = obstacle.reason(shot.arc).bytes + "." + advice(arcs_to_try)
   "No setting for shot " + signed_decimal(number) + ": " + reason + "\n"
 }
 
@@ -106,7 +110,9 @@ pub fn plan_text(plan: Plan) -> Text {
   }
 
   claim every i, row in plan.rows {
-    if row.action is :skip(obstacle) { result.contains(skip_warning(i + 1, row, obstacle)) }
+    if row.action is :skip(obstacle, arcs) {
+      result.contains(skip_warning(i + 1, row.shot, obstacle, arcs))
+    }
   }
 
   // Below the table are the skipped shots, then the close landings, and nothing else.
@@ -125,7 +131,9 @@ pub fn plan_text(plan: Plan) -> Text {
 
     // skip_lines works back from the last row.
     prove plan.rows[..i + 1][..i] == plan.rows[..i]
-    if row.action is :skip(obstacle) { warnings.add(skip_warning(i + 1, row, obstacle)) }
+    if row.action is :skip(obstacle, arcs) {
+      warnings.add(skip_warning(i + 1, row.shot, obstacle, arcs))
+    }
   }
 
   for done, close in plan.close_landings {
@@ -139,10 +147,10 @@ pub fn plan_text(plan: Plan) -> Text {
   section("Plan for {plan.rows.size.with_noun("shot")}", columns, rows, warnings)
 }
 
-fn skip_warning(number: Int, row: Row, obstacle: Obstacle) -> Text {
-  claim result == skip_line(number, row, obstacle)
+fn skip_warning(number: Int, shot: Shot, obstacle: Obstacle, arcs_to_try: [Arc]) -> Text {
+  claim result == skip_line(number, shot, obstacle, arcs_to_try)
 
-  "No setting for shot {number}: {obstacle.reason(row.shot.arc)}.{advice(row.arcs_to_try)}\n"
+  "No setting for shot {number}: {obstacle.reason(shot.arc)}.{advice(arcs_to_try)}\n"
 }
 
 fn advice(arcs: [Arc]) -> Text {
@@ -160,7 +168,7 @@ fn plan_row(number: Int, row: Row, has_repeat: Bool) -> List<Text> {
 
   // It begins with the shot as it was asked for, and only has a setting if it will be thrown.
   spec extra = Int(has_repeat)
-  claim result.size == extra + if row.action is :skip(_) { 5 } else { 12 }
+  claim result.size == extra + if row.action is :skip(_, _) { 5 } else { 12 }
   claim result[0] == signed_decimal(number)
     and result[extra + 1] == signed_decimal(row.shot.spot.across_mm)
     and result[extra + 2] == signed_decimal(row.shot.spot.depth_mm)
@@ -174,7 +182,7 @@ fn plan_row(number: Int, row: Row, has_repeat: Bool) -> List<Text> {
   ]
   cells = match row.action {
     :throw(setting) => asked + setting_cells(setting, row.forecast)
-    :skip(_) => asked + ["-"]
+    :skip(_, _) => asked + ["-"]
   }
 
   with_second(cells, "{row.forecast.times}", has_repeat)

@@ -55,7 +55,8 @@ test planned_row {
 }
 
 test "a plan gives the reason for each shot that has no setting" {
-  rows = Obstacle.all.map(obstacle => Row { shot, action: :skip(obstacle), forecast: Forecast {} })
+  rows =
+    Obstacle.all.map(obstacle => Row { shot, action: :skip(obstacle, []), forecast: Forecast {} })
   expect plan_text(Plan { rows, steps: [], close_landings: [] }).lines()[8..] == [
     "",
     "No setting for shot 1: the wheels can't run fast enough for this much spin on any of the three arcs.",
@@ -117,7 +118,7 @@ test "a plan ends with just the pairs of balls that land too close, once each an
     if gaps[pair] < 195.0 or (gaps[pair] <= 205.0 and warnings.has(line)) { expected.push(line) }
   }
 
-  expect warnings[plan.rows.count(row => row.action is :skip(_))..].join("\n")
+  expect warnings[plan.rows.count(row => row.action is :skip(_, _))..].join("\n")
     == expected.join("\n")
 }
 
@@ -134,7 +135,7 @@ test "a skipped shot is told to try just the arcs on which its line is thrown" (
     ending: Text = if thrown_on.is_empty() { "" } else { " Try {thrown_on.join(" or ")}." }
     for arc in ["", "low", "medium", "high"] {
       plan = planner.plan(drill.parse("{line} {arc}"), max_speed)
-      :skip(obstacle) = plan.rows[0].action else continue
+      :skip(obstacle, _) = plan.rows[0].action else continue
       expect plan_text(plan).lines().last()
         == "No setting for shot 1: {obstacle.reason(plan.rows[0].shot.arc)}.{ending}"
     }

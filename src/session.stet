@@ -27,7 +27,7 @@ spec fn carries_out(entry: Entry, step: Step, start_ms: Int, last_ball: Pose?) -
     :throw(setting) => entry.outcome is :thrown(throw)
       and is_true_throw(throw, last_ball, setting.pose, step.shot.spot, step.due_ms)
       and entry.at_ms == start_ms + step.due_ms + throw.wait_ms
-    :skip(obstacle) => entry.outcome == :skipped(obstacle) and entry.at_ms == start_ms
+    :skip(obstacle, _) => entry.outcome == :skipped(obstacle) and entry.at_ms == start_ms
   }
 }
 
@@ -153,7 +153,7 @@ pub fn run(plan: Plan) -> List<Entry> {
         clock_ms += step.due_ms + throw.wait_ms
         :thrown(throw)
       }
-      :skip(obstacle) => :skipped(obstacle)
+      :skip(obstacle, _) => :skipped(obstacle)
     }
 
     entries.push(Entry { turn: step.turn, shot: step.shot, at_ms: clock_ms, outcome })

@@ -54,7 +54,7 @@ test "in a hurried drill, every ball is good and waits as the plan forecast" (se
   shots = random_shots(8, seed, rate_below: 110, shortest_ms: 0, spread_ms: 1500)
   plan = planner.plan(once_each(shots))
   for i, entry in run(plan) {
-    if plan.rows[i].action is :skip(_) { continue }
+    if plan.rows[i].action is :skip(_, _) { continue }
     :thrown(throw) = entry.outcome else panic("a planned shot wasn't thrown")
     expect throw.flight.is_good()
     expect (throw.flight.across - entry.shot.spot.across_mm * 1000).abs() <= 10_000

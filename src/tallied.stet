@@ -6,7 +6,7 @@ spec fn are_picked(actions: [Action], picks: [Size], offers: [List<Setting>]) ->
   actions.size == offers.size and cheapest.are_picks(picks, offers) and every i, action in actions {
     match action {
       :throw(setting) => offers[i].get(picks[i]) == setting
-      :skip(_) => offers[i].size == 0
+      :skip(_, _) => offers[i].size == 0
     }
   }
 }
