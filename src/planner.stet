@@ -4,7 +4,7 @@
 // time that a change of spin takes depends on the arcs on both sides of it. It depends on shortcuts
 // in the same way, since they give the same ball from another roll of the head.
 
-part close_landings, tallied
+part balls, close_landings, tallied
 
 import ./cheapest { Change, Tally }
 import ./drill { Arc, Drill, Shot, Turn }
@@ -154,14 +154,15 @@ pub fn plan(drill: Drill, max_speed: SpeedLimit? = none) -> Plan {
     Step { turn, shot: drill.shots[turn.shot], due_ms: due_ms[i], action: actions[turn.shot] }
   })
 
-  forecasts = forecast_shots(steps, drill.shots.size)
+  balls = forecast_balls(steps)
+  forecasts = forecast_shots(drill, balls)
   rows = List.filled_by(drill.shots.size, i => Row {
     shot: drill.shots[i],
     action: actions[i],
     forecast: forecasts[i],
   })
 
-  Plan { rows, steps, close_landings: find_close_landings(steps, actions) }
+  Plan { rows, steps, close_landings: find_close_landings(balls) }
 }
 
 // Returns a shot's settings that are slow enough, on its arc if it names one.
@@ -288,16 +289,13 @@ fn tally_changes(offers: [List<Setting>], turns: [Turn], due_ms: [Millis]) -> Li
   counts.map((change, times) => Tally { change, times })
 }
 
-fn forecast_shots(steps: [Step], shot_count: Size) -> List<Forecast> {
-  var forecasts = List.filled(shot_count, Forecast {}), last_ball: Pose? = none
-  for step in steps {
-    edit forecast = forecasts[step.turn.shot]
-    forecast.times += 1
-    :throw(setting) = step.action else continue
-    changeover = machine.forecast(last_ball, setting.pose)
-    forecast.change_ms = max(forecast.change_ms, changeover.ms)
-    forecast.wait_ms = max(forecast.wait_ms, changeover.wait_ms(step.due_ms))
-    last_ball = setting.pose
+fn forecast_shots(drill: Drill, balls: [Ball]) -> List<Forecast> {
+  var forecasts = List.filled(drill.shots.size, Forecast {})
+  for turn in drill.turns { forecasts[turn.shot].times += 1 }
+  for ball in balls {
+    edit forecast = forecasts[ball.shot]
+    forecast.change_ms = max(forecast.change_ms, ball.change_ms)
+    forecast.wait_ms = max(forecast.wait_ms, ball.wait_ms)
   }
 
   forecasts

@@ -207,5 +207,5 @@ test "a ball that lands well before the last one is too close as well" {
   actions = [lob, Pose { ..lob, tilt: 0 }].map(pose => Action.throw(Setting { arc: :high, pose }))
   steps = plan(drill.parse("0 900 none 2\n0 900 none 0")).steps
     .map(step => Step { ..step, action: actions[step.turn.shot] })
-  expect find_close_landings(steps, actions) == [CloseLanding { shot: 1, after: 0 }]
+  expect find_close_landings(forecast_balls(steps)) == [CloseLanding { shot: 1, after: 0 }]
 }
