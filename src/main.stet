@@ -88,7 +88,8 @@ spec fn has_printed(plan: Plan, is_plan_only: Bool) -> Bool {
     io.printed() == plan_text
   } else {
     any session.run(ran) returned entries {
-      ran == plan and io.printed() == plan_text + "\n" + report.drill_text(entries).bytes
+      ran == plan
+        and io.printed() == plan_text + "\n" + report.drill_text(entries, plan.has_repeat).bytes
     }
   }
 }
@@ -135,7 +136,10 @@ fn run(options: Options) -> u8 {
 
   plan = planner.plan(read_drill(options.file), options.max_speed)
   print_plan(plan)
-  if not options.plan { print("\n{report.drill_text(session.run(plan))}") }
+  if not options.plan {
+    print("\n{report.drill_text(session.run(plan), plan.has_repeat)}")
+  }
+
   if plan.rows.any(row => row.action is :skip(_, _)) { 1 } else { 0 }
 }
 

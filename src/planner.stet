@@ -26,9 +26,12 @@ pub data Row { shot: Shot, action: Action, forecast: Forecast }
 // A turn is due this long after the last ball, or after the start if there was none.
 pub data Step { turn: Turn, shot: Shot, due_ms: Millis, action: Action }
 
-pub data Plan { rows: List<Row>, steps: List<Step>, close_landings: List<CloseLanding> }
-
-pub fn Plan.has_repeat(self) -> Bool { @steps.any(step => step.turn.is_in_repeat()) }
+pub data Plan {
+  rows: List<Row>,
+  steps: List<Step>,
+  close_landings: List<CloseLanding>,
+  has_repeat: Bool,
+}
 
 // Whether each shot is due after its own interval and the rests before it, and all the time of the
 // shots skipped just before it.
@@ -97,6 +100,7 @@ pub fn plan(drill: Drill, max_speed: SpeedLimit? = none) -> Plan {
   claim every i, row in result.rows { row.shot == drill.shots[i] }
   claim every i, step in result.steps { step.turn == drill.turns[i] }
   claim keeps_intervals(result.steps)
+  claim result.has_repeat == drill.has_repeat()
 
   // A shot is the same ball in every round, and it's the one that its row shows.
   claim every step in result.steps {
@@ -162,7 +166,7 @@ pub fn plan(drill: Drill, max_speed: SpeedLimit? = none) -> Plan {
     forecast: forecasts[i],
   })
 
-  Plan { rows, steps, close_landings: find_close_landings(balls) }
+  Plan { rows, steps, close_landings: find_close_landings(balls), has_repeat: drill.has_repeat() }
 }
 
 // Returns a shot's settings that are slow enough, on its arc if it names one.

@@ -106,7 +106,7 @@ pub fn plan_text(plan: Plan) -> Text {
   // Each shot has one row, in order.
   claim ends_rows_at(result, first_row + plan.rows.size)
   claim every i, row in plan.rows {
-    shows(result.parts('\n')[first_row + i], plan_row(i + 1, row, plan.has_repeat()))
+    shows(result.parts('\n')[first_row + i], plan_row(i + 1, row, plan.has_repeat))
   }
 
   claim every i, row in plan.rows {
@@ -122,8 +122,7 @@ pub fn plan_text(plan: Plan) -> Text {
     skip_lines(plan.rows) + plan.close_landings.flat_map(close => landing_line(close)),
   )
 
-  has_repeat = plan.has_repeat()
-  rows = List.filled_by(plan.rows.size, i => plan_row(i + 1, plan.rows[i], has_repeat))
+  rows = List.filled_by(plan.rows.size, i => plan_row(i + 1, plan.rows[i], plan.has_repeat))
   var warnings = ""
   for i, row in plan.rows {
     // The proof needs a long search without this.
@@ -143,7 +142,7 @@ pub fn plan_text(plan: Plan) -> Text {
     warnings.add(landing_warning(close))
   }
 
-  columns = with_second(plan_columns, Column { title: "times" }, has_repeat)
+  columns = with_second(plan_columns, Column { title: "times" }, plan.has_repeat)
   section("Plan for {plan.rows.size.with_noun("shot")}", columns, rows, warnings)
 }
 
@@ -211,14 +210,13 @@ const drill_columns: List<Column> = [
   Column { title: "note", align: :left },
 ]
 
-pub fn drill_text(entries: [Entry]) -> Text {
+pub fn drill_text(entries: [Entry], has_repeat: Bool) -> Text {
   // Each entry has one row, in order.
   claim ends_rows_at(result, first_row + entries.size)
   claim every i, entry in entries {
-    shows(result.parts('\n')[first_row + i], drill_row(entry, has_rounds(entries)))
+    shows(result.parts('\n')[first_row + i], drill_row(entry, has_repeat))
   }
 
-  has_repeat = has_rounds(entries)
   rows = entries.map(entry => drill_row(entry, has_repeat))
   flights = entries.filter_map(entry => {
     if entry.outcome is :thrown(throw) { some(throw.flight) } else { none }
@@ -227,8 +225,6 @@ pub fn drill_text(entries: [Entry]) -> Text {
   columns = with_second(drill_columns, Column { title: "round", align: :left }, has_repeat)
   section("Drill", columns, rows, "{table_map.draw(flights)}\n{summary(entries)}")
 }
-
-fn has_rounds(entries: [Entry]) -> Bool { entries.any(entry => entry.turn.is_in_repeat()) }
 
 fn drill_row(entry: Entry, has_repeat: Bool) -> List<Text> {
   claim fits_on_a_line(result)

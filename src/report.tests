@@ -57,13 +57,14 @@ test planned_row {
 test "a plan gives the reason for each shot that has no setting" {
   rows =
     Obstacle.all.map(obstacle => Row { shot, action: :skip(obstacle, []), forecast: Forecast {} })
-  expect plan_text(Plan { rows, steps: [], close_landings: [] }).lines()[8..] == [
-    "",
-    "No setting for shot 1: the wheels can't run fast enough for this much spin on any of the three arcs.",
-    "No setting for shot 2: none of the three arcs over the net comes down there.",
-    "No setting for shot 3: the spot is so near an edge that the ball might miss the table.",
-    "No setting for shot 4: the ball would be faster than the speed limit.",
-  ]
+  expect plan_text(Plan { rows, steps: [], close_landings: [], has_repeat: false }).lines()[8..]
+    == [
+      "",
+      "No setting for shot 1: the wheels can't run fast enough for this much spin on any of the three arcs.",
+      "No setting for shot 2: none of the three arcs over the net comes down there.",
+      "No setting for shot 3: the spot is so near an edge that the ball might miss the table.",
+      "No setting for shot 4: the ball would be faster than the speed limit.",
+    ]
 }
 
 // Short, slow balls and deep, fast ones that need little time between them, and some skipped shots.

@@ -18,6 +18,8 @@ pub fn Turn.is_in_repeat(self) -> Bool { not @rounds.is_empty() }
 pub data Drill { shots: List<Shot>, turns: List<Turn> }
   where every turn in turns { turn.shot < shots.size }
 
+pub fn Drill.has_repeat(self) -> Bool { @turns.any(turn => turn.is_in_repeat()) }
+
 pub table TooLarge | message: Str {
   too_many_shots   | "a drill with a repeat may come to 100,000 shots at most, counting every round"
   too_long         | "the drill would last more than 100 million years"
@@ -204,9 +206,7 @@ fn Series.add_turn(edit self, shot: Size, take rounds: List<Count>) {
 fn Series.add_rest(edit self, ms: Length) { @rest_ms = add_lengths(@rest_ms, ms) }
 
 fn Drill.check_size(self) {
-  if @turns.size > max_repeated_turns and @turns.any(turn => turn.is_in_repeat()) {
-    fail TooLarge.too_many_shots
-  }
+  if @turns.size > max_repeated_turns and @has_repeat() { fail TooLarge.too_many_shots }
 
   var length_ms: Length = 0
   for turn in @turns {
