@@ -12,21 +12,28 @@ import ./search { Goal, Twist }
 // setting is a shortcut.
 pub data Setting { arc: Arc, pose: Pose, roll_offset: Int = 0 }
 
-// Only three arcs are tried, so a reason can't say that there's no flight at all.
-pub table Obstacle | message: Str {
-  too_much_spin    | "the wheels can't run fast enough for this much spin on any of the three arcs"
-  out_of_reach     | "none of the three arcs over the net comes down there"
-  too_near_edge    | "the spot is so near an edge that the ball might miss the table"
-  too_fast         | "the ball would be faster than the speed limit"
-}
+pub type Obstacle = too_much_spin | out_of_reach | too_near_edge | too_fast
 
-// The reason to give a coach who may have named the only arc to try.
+// The reason to give a coach, who may have named the only arc to try. It names the arcs that were
+// tried, since there may be a flight on some other.
 pub fn Obstacle.reason(self, named_arc: Arc?) -> Text {
-  arc = named_arc else return @message
   match self {
-    :too_much_spin => "the wheels can't run fast enough for this much spin on the {arc.name} arc"
-    :out_of_reach => "the {arc.name} arc doesn't come down there"
-    :too_near_edge | :too_fast => @message
+    :too_much_spin => {
+      arcs: Text = if named_arc is some(arc) {
+        "the {arc.name} arc"
+      } else {
+        "any of the three arcs"
+      }
+
+      "the wheels can't run fast enough for this much spin on {arcs}"
+    }
+    :out_of_reach => if named_arc is some(arc) {
+      "the {arc.name} arc doesn't come down there"
+    } else {
+      "none of the three arcs over the net comes down there"
+    }
+    :too_near_edge => "the spot is so near an edge that the ball might miss the table"
+    :too_fast => "the ball would be faster than the speed limit"
   }
 }
 

@@ -49,7 +49,7 @@ test "a refusal doesn't deny a shot that the machine could throw on another arc"
   expect flown.is_good() and (flown.depth - depth_mm * 1000).abs() <= 2000
 
   obstacle = obstacle_for(0, depth_mm, :top, u16(turns_per_second)) else return
-  expect obstacle.message.contains("of the three arcs")
+  expect obstacle.reason(named_arc: none).contains("of the three arcs")
 }
 
 // Whether a reason points at what the coach would have to change.
