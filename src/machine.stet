@@ -1,4 +1,5 @@
-// The wheels, the head and the feeder, which run together a millisecond at a time.
+// The wheels, the head and the feeder, which run together a millisecond at a time. The pose that
+// they're running toward is their target.
 
 import ./motion { at_rest, pose_at }
 import ./pose { Pose, angle_tolerance, wheel_tolerance }
@@ -54,48 +55,48 @@ pub type Machine {
     or (@last_ball is not none and @elapsed_ms - @head_steady_ms <= 20)
     or not head_was_steady(@last_ball, @target, @elapsed_ms, @head_steady_ms + 1)
 
-// Whether both wheels are within 4 rpm of a setting, and all three angles within 0.05 degrees.
-pub spec fn is_within_tolerance(pose: Pose, setting: Pose) -> Bool {
-  has_wheels_in_tolerance(pose, setting) and has_head_in_tolerance(pose, setting)
+// Whether both wheels are within 4 rpm of a target, and all three angles within 0.05 degrees.
+pub spec fn is_within_tolerance(pose: Pose, target: Pose) -> Bool {
+  has_wheels_in_tolerance(pose, target) and has_head_in_tolerance(pose, target)
 }
 
-spec fn has_wheels_in_tolerance(pose: Pose, setting: Pose) -> Bool {
-  -4000 <= pose.top - setting.top <= 4000 and -4000 <= pose.bottom - setting.bottom <= 4000
+spec fn has_wheels_in_tolerance(pose: Pose, target: Pose) -> Bool {
+  -4000 <= pose.top - target.top <= 4000 and -4000 <= pose.bottom - target.bottom <= 4000
 }
 
-spec fn has_head_in_tolerance(pose: Pose, setting: Pose) -> Bool {
-  -50 <= pose.pan - setting.pan <= 50
-    and -50 <= pose.tilt - setting.tilt <= 50
-    and -50 <= pose.roll - setting.roll <= 50
+spec fn has_head_in_tolerance(pose: Pose, target: Pose) -> Bool {
+  -50 <= pose.pan - target.pan <= 50
+    and -50 <= pose.tilt - target.tilt <= 50
+    and -50 <= pose.roll - target.roll <= 50
 }
 
 // Whether the wheels were within tolerance after each of the last few milliseconds up to `ms`.
-spec fn wheels_were_steady(last_ball: Pose?, setting: Pose, ms: Int, few: Int) -> Bool {
+spec fn wheels_were_steady(last_ball: Pose?, target: Pose, ms: Int, few: Int) -> Bool {
   few <= ms and every at in ms - few + 1..ms + 1 {
-    has_wheels_in_tolerance(pose_at(last_ball, setting, at), setting)
+    has_wheels_in_tolerance(pose_at(last_ball, target, at), target)
   }
 }
 
-spec fn head_was_steady(last_ball: Pose?, setting: Pose, ms: Int, few: Int) -> Bool {
+spec fn head_was_steady(last_ball: Pose?, target: Pose, ms: Int, few: Int) -> Bool {
   few <= ms and every at in ms - few + 1..ms + 1 {
-    has_head_in_tolerance(pose_at(last_ball, setting, at), setting)
+    has_head_in_tolerance(pose_at(last_ball, target, at), target)
   }
 }
 
 // The part that keeps a ball from leaving this long after the last one, if any does. The wheels and
 // the head need 20 ms within tolerance, and the feeder needs 400 ms between balls.
-pub spec fn holdup_at(last_ball: Pose?, setting: Pose, ms: Int) -> Part? {
-  if not wheels_were_steady(last_ball, setting, ms, 20) { return :wheels }
-  if not head_was_steady(last_ball, setting, ms, 20) { return :head }
+pub spec fn holdup_at(last_ball: Pose?, target: Pose, ms: Int) -> Part? {
+  if not wheels_were_steady(last_ball, target, ms, 20) { return :wheels }
+  if not head_was_steady(last_ball, target, ms, 20) { return :head }
   if last_ball is not none and ms < 400 { :feeder } else { none }
 }
 
 // Whether the machine is first ready this long after the last ball, and this part kept it till
 // then.
-pub spec fn is_first_ready(last_ball: Pose?, setting: Pose, ms: Int, slowest: Part) -> Bool {
-  holdup_at(last_ball, setting, ms) is none
-    and holdup_at(last_ball, setting, ms - 1) == slowest
-    and every earlier in 0..ms { holdup_at(last_ball, setting, earlier) is not none }
+pub spec fn is_first_ready(last_ball: Pose?, target: Pose, ms: Int, slowest: Part) -> Bool {
+  holdup_at(last_ball, target, ms) is none
+    and holdup_at(last_ball, target, ms - 1) == slowest
+    and every earlier in 0..ms { holdup_at(last_ball, target, earlier) is not none }
 }
 
 fn wheels_are_close(pose: Pose, target: Pose) -> Bool {
@@ -145,7 +146,7 @@ pub fn Machine.unready_part(self) -> Part? {
   }
 }
 
-// Returns a part that isn't yet exactly on its setting, if there is one.
+// Returns a part that isn't yet exactly on its target, if there is one.
 pub fn Machine.moving_part(self) -> Part? {
   if @pose.top != @target.top or @pose.bottom != @target.bottom {
     :wheels
@@ -156,22 +157,22 @@ pub fn Machine.moving_part(self) -> Part? {
   }
 }
 
-// Runs the machine toward a new setting until it's ready for a ball.
-pub fn Machine.change_to(edit self, setting: Pose) -> Changeover {
+// Runs the machine toward a new target until it's ready for a ball.
+pub fn Machine.change_to(edit self, target: Pose) -> Changeover {
   proved require @elapsed_ms == 0
   claim terminates
-  claim @target == setting and @unready_part() is none
+  claim @target == target and @unready_part() is none
   claim @last_ball == old @last_ball and @elapsed_ms == result.ms
-  claim is_first_ready(@last_ball, setting, result.ms, result.slowest)
+  claim is_first_ready(@last_ball, target, result.ms, result.slowest)
 
-  @aim(setting)
+  @aim(target)
   var changeover = Changeover { ms: 0, slowest: :wheels }
   while @unready_part() is some(part) {
     decreases (@passing_ms_left, @work_left())
-    invariant @last_ball == old @last_ball and @target == setting and changeover.ms == @elapsed_ms
+    invariant @last_ball == old @last_ball and @target == target and changeover.ms == @elapsed_ms
 
     // It wasn't ready at any earlier time.
-    invariant every ms in 0..@elapsed_ms { holdup_at(@last_ball, setting, ms) is not none }
+    invariant every ms in 0..@elapsed_ms { holdup_at(@last_ball, target, ms) is not none }
 
     @tick()
     changeover = Changeover { ms: changeover.ms + 1, slowest: part }
@@ -182,13 +183,13 @@ pub fn Machine.change_to(edit self, setting: Pose) -> Changeover {
 
 // Works out what `change_to` would return just after this ball, or at the start if there's none. It
 // doesn't run the machine, since a plan compares up to 225 changes for each shot.
-pub fn forecast(last_ball: Pose?, setting: Pose) -> Changeover {
+pub fn forecast(last_ball: Pose?, target: Pose) -> Changeover {
   (start_ms, feeder_ms) = if last_ball is none { (0, 0) } else { (passing_ms, loading_ms) }
   var pose = last_ball else at_rest
   for _ in 0..start_ms { pose = motion.slowed(pose) }
 
-  wheels_ms = ms_to_settle(motion.wheels_arrival_ms(pose, setting))
-  head_ms = ms_to_settle(motion.head_arrival_ms(pose, setting))
+  wheels_ms = ms_to_settle(motion.wheels_arrival_ms(pose, target))
+  head_ms = ms_to_settle(motion.head_arrival_ms(pose, target))
   ms = max(max(wheels_ms, head_ms), feeder_ms)
   slowest: Part = if ms == wheels_ms { :wheels } else if ms == head_ms { :head } else { :feeder }
   Changeover { ms: start_ms + ms, slowest }
@@ -215,7 +216,7 @@ pub fn Machine.hold(edit self, ms: Millis) {
 
   // Once the motors have arrived, only the clock changes, however long the pause.
   proof if @pose == @target {
-    motion.stays_on_setting(@last_ball, @target, @elapsed_ms, end_ms)
+    motion.stays_on_target(@last_ball, @target, @elapsed_ms, end_ms)
   }
 
   @elapsed_ms = end_ms
@@ -234,10 +235,10 @@ pub fn Machine.release(edit self) -> Pose {
   @pose
 }
 
-fn Machine.aim(edit self, setting: Pose) {
+fn Machine.aim(edit self, target: Pose) {
   proved require @elapsed_ms == 0
 
-  @target = setting
+  @target = target
 }
 
 fn Machine.tick(edit self) {

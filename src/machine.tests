@@ -88,7 +88,7 @@ test "a forecast is right for small changes too, and where the parts tie" {
   }
 }
 
-test "a long pause is skipped, and ends exactly on the setting" {
+test "a long pause is skipped, and ends exactly on the target" {
   var machine = Machine.new()
   _ = machine.change_to(backspin)
   expect machine.pose != backspin

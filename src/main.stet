@@ -122,13 +122,13 @@ fn run(options: Options) -> u8 {
     }
   }
 
-  // Slowed or not, it lands near its spot, and is within tolerance of a setting for its spin.
+  // Slowed or not, it lands near its spot, and is within tolerance of a target for its spin.
   claim every session.run(_) returned entries {
     every entry in entries {
       if entry.outcome is :thrown(throw) {
-        session.lands_near(throw.flight, entry.shot.spot) and any setting: Pose {
-          machine.is_within_tolerance(throw.pose, setting)
-            and solver.delivers(setting, entry.shot.spot, entry.shot.spin)
+        session.lands_near(throw.flight, entry.shot.spot) and any target: Pose {
+          machine.is_within_tolerance(throw.pose, target)
+            and solver.delivers(target, entry.shot.spot, entry.shot.spin)
         }
       }
     }

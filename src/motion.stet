@@ -18,19 +18,19 @@ const drag_divisor = 256
 pub const at_rest = Pose { top: 0, bottom: 0, pan: 0, tilt: 0, roll: 0 }
 
 // The pose this long after the last ball left, or after the start if there was none. A ball takes
-// 20 ms to pass, and then the motors move toward the next setting.
-pub spec fn pose_at(last_ball: Pose?, setting: Pose, ms: Int) -> Pose {
+// 20 ms to pass, and then the motors move toward the next target.
+pub spec fn pose_at(last_ball: Pose?, target: Pose, ms: Int) -> Pose {
   if ms <= 0 { return last_ball else at_rest }
-  before = pose_at(last_ball, setting, ms - 1)
-  if last_ball is not none and ms <= 20 { slowed(before) } else { moved(before, setting) }
+  before = pose_at(last_ball, target, ms - 1)
+  if last_ball is not none and ms <= 20 { slowed(before) } else { moved(before, target) }
 }
 
-pub proof fn stays_on_setting(last_ball: Pose?, setting: Pose, from: Int, to: Int) {
-  require from >= 20, pose_at(last_ball, setting, from) == setting
-  claim every ms in from..to + 1 { pose_at(last_ball, setting, ms) == setting }
+pub proof fn stays_on_target(last_ball: Pose?, target: Pose, from: Int, to: Int) {
+  require from >= 20, pose_at(last_ball, target, from) == target
+  claim every ms in from..to + 1 { pose_at(last_ball, target, ms) == target }
   decreases max(to - from, 0)
 
-  if to > from { stays_on_setting(last_ball, setting, from, to - 1) }
+  if to > from { stays_on_target(last_ball, target, from, to - 1) }
 }
 
 // Returns the pose after a millisecond of a ball's passing.

@@ -14,7 +14,7 @@ pub const min_tilt = -20 * degree
 pub const max_tilt = 55 * degree
 pub const max_roll = 90 * degree
 
-// How far from its setting a wheel or an angle may be when a ball is released.
+// How far from its target a wheel or an angle may be when a ball is released.
 pub const wheel_tolerance = 4 * rpm
 pub const angle_tolerance = degree / 20
 
@@ -47,13 +47,13 @@ pub fn Pose.launch(self) -> Launch {
 // The fastest that the coach lets a ball leave, in meters a second.
 pub type SpeedLimit = Decimal(2) where 1 <= it <= 20, "must be from 1 to 20 meters a second"
 
-// Whether a ball from this setting would be no faster than the limit with both wheels 4 rpm fast. A
+// Whether a ball from this pose would be no faster than the limit with both wheels 4 rpm fast. A
 // wheel is 60 mm across, so 2260 rpm between the two is 3.55 m/s.
-pub spec fn has_room_under(setting: Pose, limit: SpeedLimit) -> Bool {
-  (setting.top + 4000 + setting.bottom + 4000) * 355 <= limit.units * 2_260_000
+pub spec fn has_room_under(pose: Pose, limit: SpeedLimit) -> Bool {
+  (pose.top + 4000 + pose.bottom + 4000) * 355 <= limit.units * 2_260_000
 }
 
-// Whether this setting's ball keeps to the limit even with both wheels as fast as their tolerance
+// Whether this pose's ball keeps to the limit even with both wheels as fast as their tolerance
 // allows. A launch's speed is rounded down, so this compares without dividing.
 pub fn Pose.is_slow_enough(self, limit: SpeedLimit) -> Bool {
   claim result == has_room_under(self, limit)
@@ -71,7 +71,7 @@ test "the wheels' average gives the speed, and their difference gives the spin" 
     == Launch { speed: 3_141_592, spin_speed: 6_283_185, pan: 1, tilt: 2, roll: 3 }
 }
 
-test "a setting is slow enough up to exactly the limit, less the wheels' tolerance" {
+test "a pose is slow enough up to exactly the limit, less the wheels' tolerance" {
   // 1130 rpm is exactly 3.55 m/s.
   pose = Pose { top: 3126 * rpm, bottom: -874 * rpm, pan: 0, tilt: 0, roll: 0 }
   expect pose.is_slow_enough(3.55) and not pose.is_slow_enough(3.54)

@@ -13,7 +13,7 @@ import ./solver { Obstacle }
 const max_across_error = 10 * millimeter
 const max_depth_error = 25 * millimeter
 
-// The pose is the one that the machine really had, which may be a little off its setting.
+// The pose is the one that the machine really had, which may be a little off its target.
 pub data Throw { pose: Pose, flight: Flight, wait_ms: Int, slowest: Part }
 
 pub type Outcome = thrown(Throw) | skipped(Obstacle)
@@ -35,7 +35,7 @@ spec fn carries_out(entry: Entry, step: Step, start_ms: Int, last_ball: Pose?) -
 spec fn is_true_throw(
   throw: Throw,
   last_ball: Pose?,
-  setting: Pose,
+  target: Pose,
   spot: Spot,
   due_ms: Int,
 ) -> Bool {
@@ -43,35 +43,35 @@ spec fn is_true_throw(
 
   ms = due_ms + throw.wait_ms
   throw.wait_ms >= 0
-    and throw.pose == pose_at(last_ball, setting, ms)
+    and throw.pose == pose_at(last_ball, target, ms)
     and throw.flight == fly(throw.pose.launch())
-    and is_within_tolerance(throw.pose, setting)
-    and holdup_at(last_ball, setting, ms) is none
+    and is_within_tolerance(throw.pose, target)
+    and holdup_at(last_ball, target, ms) is none
     and if throw.wait_ms > 0 {
-      had_to_wait(last_ball, setting, spot, due_ms, ms, throw.slowest)
+      had_to_wait(last_ball, target, spot, due_ms, ms, throw.slowest)
     }
 }
 
 // Whether a ball couldn't have left any sooner once it was due, and this part was the last reason.
 spec fn had_to_wait(
   last_ball: Pose?,
-  setting: Pose,
+  target: Pose,
   spot: Spot,
   due_ms: Int,
   ms: Int,
   slowest: Part,
 ) -> Bool {
-  slowest == part_to_blame(last_ball, setting, ms - 1) and every earlier in due_ms..ms {
-    holdup_at(last_ball, setting, earlier) is not none
-      or would_miss(pose_at(last_ball, setting, earlier), spot)
+  slowest == part_to_blame(last_ball, target, ms - 1) and every earlier in due_ms..ms {
+    holdup_at(last_ball, target, earlier) is not none
+      or would_miss(pose_at(last_ball, target, earlier), spot)
   }
 }
 
-// That's the part that isn't ready, or else the one that's still a little off its setting.
-spec fn part_to_blame(last_ball: Pose?, setting: Pose, ms: Int) -> Part {
-  if holdup_at(last_ball, setting, ms) is some(part) { return part }
-  pose = pose_at(last_ball, setting, ms)
-  if pose.top == setting.top and pose.bottom == setting.bottom { :head } else { :wheels }
+// That's the part that isn't ready, or else the one that's still a little off its target.
+spec fn part_to_blame(last_ball: Pose?, target: Pose, ms: Int) -> Part {
+  if holdup_at(last_ball, target, ms) is some(part) { return part }
+  pose = pose_at(last_ball, target, ms)
+  if pose.top == target.top and pose.bottom == target.bottom { :head } else { :wheels }
 }
 
 spec fn would_miss(pose: Pose, spot: Spot) -> Bool { not lands_near(fly(pose.launch()), spot) }
@@ -164,29 +164,29 @@ pub fn run(plan: Plan) -> List<Entry> {
 
 // The change starts as soon as the last ball has left. This one leaves when it's due or the
 // machine is ready, whichever is later.
-fn throw_ball(edit machine: Machine, setting: Pose, spot: Spot, due_ms: Millis) -> Throw {
+fn throw_ball(edit machine: Machine, target: Pose, spot: Spot, due_ms: Millis) -> Throw {
   proved require machine.elapsed_ms == 0
-  claim is_true_throw(result, old machine.last_ball, setting, spot, due_ms)
-  claim is_within_tolerance(result.pose, setting)
-  claim result.pose == setting or lands_near(result.flight, spot)
+  claim is_true_throw(result, old machine.last_ball, target, spot, due_ms)
+  claim is_within_tolerance(result.pose, target)
+  claim result.pose == target or lands_near(result.flight, spot)
   claim machine.last_ball == result.pose and machine.elapsed_ms == 0
 
-  changeover = machine.change_to(setting)
+  changeover = machine.change_to(target)
   if changeover.ms < due_ms { machine.hold(due_ms - changeover.ms) }
 
   // The solver's margin is an estimate, so the ball is flown from the real pose before it's let go.
-  // One that would miss waits for the motors to get nearer its setting, which is known to be good.
+  // One that would miss waits for the motors to get nearer its target, which is known to be good.
   var flight = fly(machine.pose.launch()), slowest = changeover.slowest
   while not is_close_enough(flight, spot) and machine.moving_part() is some(part) {
     decreases machine.gaps()
-    invariant machine.last_ball == old machine.last_ball and machine.target == setting
+    invariant machine.last_ball == old machine.last_ball and machine.target == target
     invariant machine.unready_part() is none and machine.elapsed_ms >= due_ms
     invariant flight == fly(machine.pose.launch())
     invariant if machine.elapsed_ms > due_ms {
-      had_to_wait(machine.last_ball, setting, spot, due_ms, machine.elapsed_ms, slowest)
+      had_to_wait(machine.last_ball, target, spot, due_ms, machine.elapsed_ms, slowest)
     }
 
-    prove would_miss(pose_at(machine.last_ball, setting, machine.elapsed_ms), spot)
+    prove would_miss(pose_at(machine.last_ball, target, machine.elapsed_ms), spot)
     machine.hold(1)
     flight = fly(machine.pose.launch())
     slowest = part

@@ -83,22 +83,22 @@ test "at every limit, a hurried ball is slow enough, and has its spin and its sp
 }
 
 test "a ball that would miss from within tolerance waits until it won't" {
-  // The solver would refuse this setting, which is a millimeter from the end of the table.
+  // The solver would refuse this pose, which is a millimeter from the end of the table.
   spot = Spot { across_mm: 0, depth_mm: 1369 }
   goal = search.Goal { across: 0, depth: 1_369_000, clearance: 70_000, twist: 0, roll: 0 }
-  setting = goal.pose(search.refine(goal, guesses.first_guess(goal, :low)).aim)
+  target = goal.pose(search.refine(goal, guesses.first_guess(goal, :low)).aim)
 
   // The last ball was much faster or much higher, so this one is still long when it has settled.
   (last_ball, part) = each(
-    (Pose { ..setting, top: 6_900_000, bottom: 6_900_000 }, Part.wheels),
-    (Pose { ..setting, tilt: 55_000 }, Part.head),
+    (Pose { ..target, top: 6_900_000, bottom: 6_900_000 }, Part.wheels),
+    (Pose { ..target, tilt: 55_000 }, Part.head),
   )
   var settled = Machine.after_ball(last_ball)
-  settled_ms = settled.change_to(setting).ms
+  settled_ms = settled.change_to(target).ms
   expect fly(settled.pose.launch()).depth > 1_370_000
 
   var machine = Machine.after_ball(last_ball)
-  throw = throw_ball(edit machine, setting, spot, due_ms: 0)
-  expect throw.flight.is_good() and throw.pose != setting
+  throw = throw_ball(edit machine, target, spot, due_ms: 0)
+  expect throw.flight.is_good() and throw.pose != target
   expect throw.wait_ms > settled_ms and throw.slowest == part
 }

@@ -277,13 +277,13 @@ fn goal_for(spot: Spot, spin: Spin, arc: Arc) -> Goal? {
 
 // Whether the ball stays on the table however the machine errs within its tolerances. Errors this
 // small simply add up, so five flights cover all 32 extremes, with a millimeter to spare.
-fn has_margin(setting: Pose, flown: Flight) -> Bool {
+fn has_margin(pose: Pose, flown: Flight) -> Bool {
   nudged_poses = [
-    Pose { ..setting, top: setting.top + wheel_tolerance },
-    Pose { ..setting, bottom: setting.bottom + wheel_tolerance },
-    Pose { ..setting, pan: setting.pan + angle_tolerance },
-    Pose { ..setting, tilt: setting.tilt + angle_tolerance },
-    Pose { ..setting, roll: setting.roll + angle_tolerance },
+    Pose { ..pose, top: pose.top + wheel_tolerance },
+    Pose { ..pose, bottom: pose.bottom + wheel_tolerance },
+    Pose { ..pose, pan: pose.pan + angle_tolerance },
+    Pose { ..pose, tilt: pose.tilt + angle_tolerance },
+    Pose { ..pose, roll: pose.roll + angle_tolerance },
   ]
   var widest = flown.across.abs() + millimeter, deepest = flown.depth + millimeter
   for nudged_pose in nudged_poses {
