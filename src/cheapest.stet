@@ -1,4 +1,5 @@
-// Picks one setting for each shot, so that all of a drill's changes cost as little as they can.
+// Picks one setting for each shot, so that all of a drill's changes cost as little as they can. A
+// shot's offer is the list of settings that it may have, and its pick is a position in that list.
 //
 // Without repeats, the changes form a chain, and it's enough to keep the best way to reach each
 // setting of the latest shot. A repeat also leads back to its first ball, whose setting can't be
@@ -21,27 +22,27 @@ pub data Change { from: Int, to: Size, due_ms: Millis }
 pub data Tally { change: Change, times: Size }
 
 // Whether each shot that has settings is given the position of one of them.
-pub spec fn are_picks(picks: [Size], settings: [List<Setting>]) -> Bool {
-  picks.size == settings.size
-    and every shot, offered in settings { offered.size == 0 or picks[shot] < offered.size }
+pub spec fn are_picks(picks: [Size], offers: [List<Setting>]) -> Bool {
+  picks.size == offers.size
+    and every shot, offered in offers { offered.size == 0 or picks[shot] < offered.size }
 }
 
-pub spec fn picked_pose(settings: [List<Setting>], shot: Int, pick: Int) -> Pose? {
-  (try (try settings.get(shot)).get(pick)).pose
+pub spec fn picked_pose(offers: [List<Setting>], shot: Int, pick: Int) -> Pose? {
+  (try (try offers.get(shot)).get(pick)).pose
 }
 
 // How long a change is forecast to make its ball wait, with these settings of its two shots.
-pub spec fn Change.wait_at(self, settings: [List<Setting>], from_pick: Int, to_pick: Int) -> Int {
-  pose = picked_pose(settings, @to, to_pick) else return 0
-  max(machine.forecast(picked_pose(settings, @from, from_pick), pose).ms - @due_ms, 0)
+pub spec fn Change.wait_at(self, offers: [List<Setting>], from_pick: Int, to_pick: Int) -> Int {
+  pose = picked_pose(offers, @to, to_pick) else return 0
+  max(machine.forecast(picked_pose(offers, @from, from_pick), pose).ms - @due_ms, 0)
 }
 
-pub spec fn Change.wait_ms(self, settings: [List<Setting>], picks: [Size]) -> Int {
-  @wait_at(settings, pick_in(picks, @from), pick_in(picks, @to))
+pub spec fn Change.wait_ms(self, offers: [List<Setting>], picks: [Size]) -> Int {
+  @wait_at(offers, specified_pick(picks, @from), specified_pick(picks, @to))
 }
 
-pub spec fn total_wait_ms(tallies: [Tally], settings: [List<Setting>], picks: [Size]) -> Int {
-  tallies.sum(tally => tally.times * tally.change.wait_ms(settings, picks))
+pub spec fn total_wait_ms(tallies: [Tally], offers: [List<Setting>], picks: [Size]) -> Int {
+  tallies.sum(tally => tally.times * tally.change.wait_ms(offers, picks))
 }
 
 // Less waiting wins, then lower arcs, and then rolls that are nearer the usual ones.
@@ -63,21 +64,21 @@ type Stretch { first: Int, last: Size, costs: List<List<Cost>> }
 // The best setting for a shot, by the settings of one before it and one after it.
 type Decision { before: Int, shot: Size, after: Size, picks: List<List<u8>> }
 
-// Returns the position of each shot's pick among its settings, or 0 for a shot that has none.
-pub fn choose(settings: [List<Setting>], tallies: [Tally]) -> List<Size> {
+// Returns the position of each shot's pick in its offer, or 0 for a shot that has no settings.
+pub fn choose(offers: [List<Setting>], tallies: [Tally]) -> List<Size> {
   proved require every tally in tallies {
-    settings.get(tally.change.to) is some(offered) and offered.size > 0
+    offers.get(tally.change.to) is some(offered) and offered.size > 0
   }
 
   claim terminates
-  claim are_picks(result, settings)
+  claim are_picks(result, offers)
   claim every other: List<Size> {
-    if are_picks(other, settings) {
-      total_wait_ms(tallies, settings, result) <= total_wait_ms(tallies, settings, other)
+    if are_picks(other, offers) {
+      total_wait_ms(tallies, offers, result) <= total_wait_ms(tallies, offers, other)
     }
   }
 
-  var last_needed = List.filled(settings.size, 0)
+  var last_needed = List.filled(offers.size, 0)
   for at, tally in tallies {
     invariant every needed in last_needed { needed <= max(at - 1, 0) }
 
@@ -87,13 +88,13 @@ pub fn choose(settings: [List<Setting>], tallies: [Tally]) -> List<Size> {
   // Each stretch begins where the one before it ends.
   var stretches = List<Stretch>(), decisions = List<Decision>()
   for at, tally in tallies {
-    invariant are_sound(stretches, decisions, settings, tallies[..at])
+    invariant are_sound(stretches, decisions, offers, tallies[..at])
     invariant at < tallies.size or stretches.size <= 1
 
     latest = stretches.last()?.last else start
     if tally.change.to > latest {
-      empty = Stretch.new(latest, tally.change.to, settings)
-      proof starting_is_sound(stretches, empty, decisions, settings, tallies[..at])
+      empty = Stretch.new(latest, tally.change.to, offers)
+      proof starting_is_sound(stretches, empty, decisions, offers, tallies[..at])
       stretches.push(empty)
     }
 
@@ -101,13 +102,13 @@ pub fn choose(settings: [List<Setting>], tallies: [Tally]) -> List<Size> {
     latest_stretch =
       stretches.pop() else panic("a change only leads back to a shot that was reached")
     prove whole_chain == stretches + [latest_stretch]
-    var stretch = latest_stretch.plus(tally, settings)
+    var stretch = latest_stretch.plus(tally, offers)
     proof adding_is_sound(
       stretches,
       latest_stretch,
       stretch,
       decisions,
-      settings,
+      offers,
       tallies[..at],
       tally,
     )
@@ -115,7 +116,7 @@ pub fn choose(settings: [List<Setting>], tallies: [Tally]) -> List<Size> {
 
     while stretch.first != start and last_needed[stretch.first] <= at {
       decreases stretches.size
-      invariant are_sound(stretches + [stretch], decisions, settings, tallies[..at + 1])
+      invariant are_sound(stretches + [stretch], decisions, offers, tallies[..at + 1])
 
       spec chain = stretches
       before = stretches.pop() else panic("the first stretch begins at the start")
@@ -128,7 +129,7 @@ pub fn choose(settings: [List<Setting>], tallies: [Tally]) -> List<Size> {
         joined,
         decisions,
         decision,
-        settings,
+        offers,
         tallies[..at + 1],
       )
       stretch = joined
@@ -139,23 +140,23 @@ pub fn choose(settings: [List<Setting>], tallies: [Tally]) -> List<Size> {
   }
 
   prove tallies[..tallies.size] == tallies
-  whole = stretches.last() else return List.filled(settings.size, 0)
-  follow(whole, decisions, settings)
+  whole = stretches.last() else return List.filled(offers.size, 0)
+  follow(whole, decisions, offers)
 }
 
 // Picks the best setting for the last shot, and then follows the decisions back from there.
-fn follow(whole: Stretch, decisions: [Decision], settings: [List<Setting>]) -> List<Size> {
-  proved require whole.fits(settings) and whole.first == start and are_in_order(decisions)
+fn follow(whole: Stretch, decisions: [Decision], offers: [List<Setting>]) -> List<Size> {
+  proved require whole.fits(offers) and whole.first == start and are_in_order(decisions)
   proved require every decision in decisions {
-    decision.fits(settings) and decision.shot != whole.last
+    decision.fits(offers) and decision.shot != whole.last
   }
 
-  claim are_picks(result, settings) and are_followed(decisions, result)
+  claim are_picks(result, offers) and are_followed(decisions, result)
   claim every other: List<Size> {
-    if are_picks(other, settings) { whole.wait_ms(result) <= whole.wait_ms(other) }
+    if are_picks(other, offers) { whole.wait_ms(result) <= whole.wait_ms(other) }
   }
 
-  var picks = List<Size>.filled(settings.size, 0)
+  var picks = List<Size>.filled(offers.size, 0)
   best = whole.costs[0].find_min_by(cost => cost.rank()) else panic("a thrown shot has a setting")
   picks[whole.last] = best
   for at, decision in reverse decisions {
@@ -173,51 +174,47 @@ fn pick_of(shot: Int, picks: [Size]) -> Size {
   if shot == start { 0 } else { picks[shot] }
 }
 
-fn Stretch.new(first: Int, last: Size, settings: [List<Setting>]) -> Stretch {
-  proved require start <= first < last < settings.size
-    and choices(settings, first) > 0
-    and settings[last].size > 0
-  claim result.first == first and result.last == last and result.fits(settings)
+fn Stretch.new(first: Int, last: Size, offers: [List<Setting>]) -> Stretch {
+  proved require start <= first < last < offers.size
+    and choices(offers, first) > 0
+    and offers[last].size > 0
+  claim result.first == first and result.last == last and result.fits(offers)
   claim every row in result.costs {
     every cost in row { cost.wait_ms == 0 }
   }
 
-  row = List.filled(settings[last].size, Cost {})
+  row = List.filled(offers[last].size, Cost {})
   Stretch {
     first,
     last,
-    costs: List.filled(if first == start { 1 } else { settings[first].size }, row),
+    costs: List.filled(if first == start { 1 } else { offers[first].size }, row),
   }
 }
 
 // Since repeats nest, a change is always between the two ends, or from the last to itself.
-fn Stretch.plus(self, tally: Tally, settings: [List<Setting>]) -> Stretch {
+fn Stretch.plus(self, tally: Tally, offers: [List<Setting>]) -> Stretch {
   require tally.change.from == @first or tally.change.from == @last
   require tally.change.to == @first or tally.change.to == @last
-  proved require @fits(settings)
-  claim is_added(result, self, tally, settings)
+  proved require @fits(offers)
+  claim is_added(result, self, tally, offers)
 
   costs = List.filled_by(@costs.size, first_pick => {
     List.filled_by(@costs[first_pick].size, last_pick => {
       from_pick = if tally.change.from == @last { last_pick } else { first_pick }
       to_pick = if tally.change.to == @last { last_pick } else { first_pick }
-      @costs[first_pick][last_pick].plus(tally.cost(settings, from_pick, to_pick))
+      @costs[first_pick][last_pick].plus(tally.cost(offers, from_pick, to_pick))
     })
   })
 
   Stretch { first: @first, last: @last, costs }
 }
 
-fn Tally.cost(self, settings: [List<Setting>], from_pick: Size, to_pick: Size) -> Cost {
-  claim result.wait_ms == @times * @change.wait_at(settings, from_pick, to_pick)
+fn Tally.cost(self, offers: [List<Setting>], from_pick: Size, to_pick: Size) -> Cost {
+  claim result.wait_ms == @times * @change.wait_at(offers, from_pick, to_pick)
 
-  last_ball: Pose? = if @change.from == start {
-    none
-  } else {
-    settings[@change.from][from_pick].pose
-  }
+  last_ball: Pose? = if @change.from == start { none } else { offers[@change.from][from_pick].pose }
 
-  setting = settings[@change.to][to_pick]
+  setting = offers[@change.to][to_pick]
   Cost {
     wait_ms: @times * machine.forecast(last_ball, setting.pose).wait_ms(@change.due_ms),
     height: @times * setting.arc.clearance_mm,

@@ -28,12 +28,12 @@ fn random_tally(from: Int, to: Size, edit rng: random.Rng) -> Tally {
   Tally { change: Change { from, to, due_ms: 300 + rng.below(1500) }, times: 1 + rng.below(20) }
 }
 
-fn total_cost(settings: [List<Setting>], tallies: [Tally], picks: [Size]) -> (Int, Int, Int) {
+fn total_cost(offers: [List<Setting>], tallies: [Tally], picks: [Size]) -> (Int, Int, Int) {
   var wait_ms = 0, height = 0, roll_offset = 0
   for tally in tallies {
     Change { from, to, due_ms } = tally.change
-    last_ball = picks.get(from).map(pick => settings[from][pick].pose)
-    setting = settings[to][picks[to]]
+    last_ball = picks.get(from).map(pick => offers[from][pick].pose)
+    setting = offers[to][picks[to]]
     wait_ms += tally.times * max(machine.forecast(last_ball, setting.pose).ms - due_ms, 0)
     height += tally.times * setting.arc.clearance_mm
     roll_offset += tally.times * setting.roll_offset
@@ -43,18 +43,17 @@ fn total_cost(settings: [List<Setting>], tallies: [Tally], picks: [Size]) -> (In
 }
 
 // Tries every combination of settings.
-fn lowest_cost(settings: [List<Setting>], tallies: [Tally], so_far: List<Size>) -> (Int, Int, Int) {
-  next = settings.get(so_far.size) else return total_cost(settings, tallies, so_far)
-  costs = List.filled_by(next.size, pick => lowest_cost(settings, tallies, so_far + [pick]))
+fn lowest_cost(offers: [List<Setting>], tallies: [Tally], so_far: List<Size>) -> (Int, Int, Int) {
+  next = offers.get(so_far.size) else return total_cost(offers, tallies, so_far)
+  costs = List.filled_by(next.size, pick => lowest_cost(offers, tallies, so_far + [pick]))
   costs.min() else panic("no settings")
 }
 
 test "no other picks cost less, however the repeats nest" (seed: u32) {
   var rng = random.new(seed), tallies = List<Tally>()
-  settings = List.filled_by(1 + rng.below(8), _ => random_settings(edit rng))
-  add_changes(edit tallies, 0, settings.size - 1, edit rng)
-  expect total_cost(settings, tallies, choose(settings, tallies))
-    == lowest_cost(settings, tallies, [])
+  offers = List.filled_by(1 + rng.below(8), _ => random_settings(edit rng))
+  add_changes(edit tallies, 0, offers.size - 1, edit rng)
+  expect total_cost(offers, tallies, choose(offers, tallies)) == lowest_cost(offers, tallies, [])
 }
 
 test "with no ball to throw, there's nothing to pick" { expect choose([[], []], []) == [0, 0] }

@@ -52,7 +52,7 @@ pub type Seconds = Decimal(3)
 pub table Mistake | message: Str {
   not_utf8        | "the line isn't UTF-8"
   stray_break     | "lines must end with LF or CR LF, and not with CR alone or another line break"
-  not_four_words  | "expected ACROSS DEPTH SPIN INTERVAL, as in -400 1100 top:40 1.2"
+  bad_shot        | "expected ACROSS DEPTH SPIN INTERVAL, as in -400 1100 top:40 1.2"
   bad_across      | "ACROSS must be a whole number of millimeters from -762 to 762"
   bad_depth       | "DEPTH must be a whole number of millimeters from 0 to 1370"
   bad_spin        | "SPIN must be none, or a kind and its turns per second, as in top:40"
@@ -178,7 +178,7 @@ fn parse_line(line: [u8]) -> Line {
 }
 
 fn parse_shot(words: [Str]) -> Shot {
-  [across, depth, spin, interval, ..] = words else fail Mistake.not_four_words
+  [across, depth, spin, interval, ..] = words else fail Mistake.bad_shot
   arc = parse_arc(words[4..])
   across_mm = parse_across(across) else fail Mistake.bad_across
   depth_mm = parse_depth(depth) else fail Mistake.bad_depth
@@ -214,7 +214,7 @@ fn parse_arc(words: [Str]) -> Arc? {
   match words {
     [] => none
     [word] if parse_interval(word) is none => some(Arc.from_name(word) else fail Mistake.bad_arc)
-    else => fail Mistake.not_four_words
+    else => fail Mistake.bad_shot
   }
 }
 

@@ -33,8 +33,8 @@ test mistake_in {
   "-762 0 left:0 0"                      => none
   [0xff]                                 => :not_utf8
   "0 900 none 1\r0 800 none 1"           => :stray_break
-  "0 900 none"                           => :not_four_words
-  "0 900 top 40 1"                       => :not_four_words
+  "0 900 none"                           => :bad_shot
+  "0 900 top 40 1"                       => :bad_shot
   "763 900 none 1"                       => :bad_across
   "-763 900 none 1"                      => :bad_across
   "1.5 900 none 1"                       => :bad_across
@@ -51,7 +51,7 @@ test mistake_in {
   "0 900 none 1 lob"                     => :bad_arc
   "0 900 none 1 Low"                     => :bad_arc
   "0 900 none low"                       => :bad_interval
-  "0 900 none 1 low high"                => :not_four_words
+  "0 900 none 1 low high"                => :bad_shot
   " rest 4294967.295 # a long one"       => none
   "rest 0"                               => none
   "rest"                                 => :bad_rest
@@ -126,7 +126,7 @@ test refusal_of {
   "repeat 2; o; repeat 2; end; end"        => (3, :empty_repeat)
   "o; repeat 3; repeat 2; o; end; rest 20" => (2, :endless_repeat)
   "repeat 3; repeat 2; o"                  => (1, :endless_repeat)
-  "repeat 3; o; edn"                       => (3, :not_four_words)
+  "repeat 3; o; edn"                       => (3, :bad_shot)
 }
 
 test "a drill with a repeat may come to 100,000 shots, wherever they stand" {

@@ -1,20 +1,20 @@
 // The proof that `choose` finds the picks that wait least.
 part of cheapest
 
-spec fn pick_in(picks: [Size], shot: Int) -> Int { picks.get(shot) else 0 }
+spec fn specified_pick(picks: [Size], shot: Int) -> Int { picks.get(shot) else 0 }
 
 // The start counts as a shot with one setting.
-spec fn choices(settings: [List<Setting>], shot: Int) -> Int {
-  if settings.get(shot) is some(offered) { offered.size } else { 1 }
+spec fn choices(offers: [List<Setting>], shot: Int) -> Int {
+  if offers.get(shot) is some(offered) { offered.size } else { 1 }
 }
 
 spec fn has_shape<T: Exact>(rows: [List<T>], height: Int, width: Int) -> Bool {
   height > 0 and width > 0 and rows.size == height and every row in rows { row.size == width }
 }
 
-spec fn Stretch.fits(self, settings: [List<Setting>]) -> Bool {
-  start <= @first < @last < settings.size
-    and has_shape(@costs, choices(settings, @first), choices(settings, @last))
+spec fn Stretch.fits(self, offers: [List<Setting>]) -> Bool {
+  start <= @first < @last < offers.size
+    and has_shape(@costs, choices(offers, @first), choices(offers, @last))
 }
 
 spec fn Stretch.wait_at(self, first_pick: Int, last_pick: Int) -> Int {
@@ -26,19 +26,19 @@ spec fn Stretch.wait_at(self, first_pick: Int, last_pick: Int) -> Int {
 }
 
 spec fn Stretch.wait_ms(self, picks: [Size]) -> Int {
-  @wait_at(pick_in(picks, @first), pick_in(picks, @last))
+  @wait_at(specified_pick(picks, @first), specified_pick(picks, @last))
 }
 
-spec fn Decision.fits(self, settings: [List<Setting>]) -> Bool {
-  start <= @before < @shot < @after < settings.size and every row in @picks {
-    every pick in row { pick < choices(settings, @shot) }
+spec fn Decision.fits(self, offers: [List<Setting>]) -> Bool {
+  start <= @before < @shot < @after < offers.size and every row in @picks {
+    every pick in row { pick < choices(offers, @shot) }
   }
 }
 
 spec fn Decision.is_followed(self, picks: [Size]) -> Bool {
-  @picks.get(pick_in(picks, @before)) is some(row)
-    and row.get(pick_in(picks, @after)) is some(pick)
-    and pick == pick_in(picks, @shot)
+  @picks.get(specified_pick(picks, @before)) is some(row)
+    and row.get(specified_pick(picks, @after)) is some(pick)
+    and pick == specified_pick(picks, @shot)
 }
 
 spec fn are_followed(decisions: [Decision], picks: [Size]) -> Bool {
@@ -61,17 +61,13 @@ spec fn end_of(stretches: [Stretch]) -> Int {
 }
 
 // Whether the stretches run end to end from the start, and no decision is about any of their ends.
-spec fn are_chained(
-  stretches: [Stretch],
-  decisions: [Decision],
-  settings: [List<Setting>],
-) -> Bool {
+spec fn are_chained(stretches: [Stretch], decisions: [Decision], offers: [List<Setting>]) -> Bool {
   stretch = stretches.last() else return true
   before = stretches[..stretches.size - 1]
-  stretch.fits(settings)
+  stretch.fits(offers)
     and stretch.first == end_of(before)
     and (every decision in decisions { decision.shot != stretch.last })
-    and are_chained(before, decisions, settings)
+    and are_chained(before, decisions, offers)
 }
 
 spec fn stretches_wait_ms(stretches: [Stretch], picks: [Size]) -> Int {
@@ -84,14 +80,14 @@ spec fn stretches_wait_ms(stretches: [Stretch], picks: [Size]) -> Int {
 spec fn are_best(
   stretches: [Stretch],
   decisions: [Decision],
-  settings: [List<Setting>],
+  offers: [List<Setting>],
   tallies: [Tally],
 ) -> Bool {
   every picks: List<Size> {
-    if are_picks(picks, settings) {
-      stretches_wait_ms(stretches, picks) <= total_wait_ms(tallies, settings, picks)
+    if are_picks(picks, offers) {
+      stretches_wait_ms(stretches, picks) <= total_wait_ms(tallies, offers, picks)
         and if are_followed(decisions, picks) {
-          stretches_wait_ms(stretches, picks) == total_wait_ms(tallies, settings, picks)
+          stretches_wait_ms(stretches, picks) == total_wait_ms(tallies, offers, picks)
         }
     }
   }
@@ -100,27 +96,22 @@ spec fn are_best(
 spec fn are_sound(
   stretches: [Stretch],
   decisions: [Decision],
-  settings: [List<Setting>],
+  offers: [List<Setting>],
   tallies: [Tally],
 ) -> Bool {
-  are_chained(stretches, decisions, settings)
+  are_chained(stretches, decisions, offers)
     and are_in_order(decisions)
     and (every decision in decisions {
-      decision.fits(settings) and decision.shot < end_of(stretches)
+      decision.fits(offers) and decision.shot < end_of(stretches)
     })
-    and are_best(stretches, decisions, settings, tallies)
+    and are_best(stretches, decisions, offers, tallies)
 }
 
-spec fn is_added(
-  stretch: Stretch,
-  before: Stretch,
-  tally: Tally,
-  settings: [List<Setting>],
-) -> Bool {
+spec fn is_added(stretch: Stretch, before: Stretch, tally: Tally, offers: [List<Setting>]) -> Bool {
   change = tally.change
   stretch.first == before.first
     and stretch.last == before.last
-    and stretch.fits(settings)
+    and stretch.fits(offers)
     and (change.from == before.first or change.from == before.last)
     and (change.to == before.first or change.to == before.last)
     and every first_pick, row in stretch.costs {
@@ -129,7 +120,7 @@ spec fn is_added(
         to_pick = if change.to == before.last { last_pick } else { first_pick }
         cost.wait_ms
           == before.wait_at(first_pick, last_pick)
-            + tally.times * change.wait_at(settings, from_pick, to_pick)
+            + tally.times * change.wait_at(offers, from_pick, to_pick)
       }
     }
 }
@@ -169,16 +160,16 @@ proof fn starting_is_sound(
   stretches: [Stretch],
   empty: Stretch,
   decisions: [Decision],
-  settings: [List<Setting>],
+  offers: [List<Setting>],
   tallies: [Tally],
 ) {
-  require are_sound(stretches, decisions, settings, tallies)
-  require empty.fits(settings), empty.first == end_of(stretches)
+  require are_sound(stretches, decisions, offers, tallies)
+  require empty.fits(offers), empty.first == end_of(stretches)
   require every row in empty.costs {
     every cost in row { cost.wait_ms == 0 }
   }
 
-  claim are_sound(stretches + [empty], decisions, settings, tallies)
+  claim are_sound(stretches + [empty], decisions, offers, tallies)
 }
 
 proof fn adding_is_sound(
@@ -186,18 +177,18 @@ proof fn adding_is_sound(
   before: Stretch,
   stretch: Stretch,
   decisions: [Decision],
-  settings: [List<Setting>],
+  offers: [List<Setting>],
   tallies: [Tally],
   tally: Tally,
 ) {
-  require are_sound(stretches + [before], decisions, settings, tallies)
-  require is_added(stretch, before, tally, settings)
-  claim are_sound(stretches + [stretch], decisions, settings, tallies + [tally])
+  require are_sound(stretches + [before], decisions, offers, tallies)
+  require is_added(stretch, before, tally, offers)
+  claim are_sound(stretches + [stretch], decisions, offers, tallies + [tally])
 
   prove every picks: List<Size> {
-    if are_picks(picks, settings) {
+    if are_picks(picks, offers) {
       stretch.wait_ms(picks)
-        == before.wait_ms(picks) + tally.times * tally.change.wait_ms(settings, picks)
+        == before.wait_ms(picks) + tally.times * tally.change.wait_ms(offers, picks)
     }
   }
 }
@@ -209,26 +200,26 @@ proof fn joining_is_sound(
   joined: Stretch,
   decisions: [Decision],
   decision: Decision,
-  settings: [List<Setting>],
+  offers: [List<Setting>],
   tallies: [Tally],
 ) {
-  require are_sound(stretches + [a] + [b], decisions, settings, tallies)
+  require are_sound(stretches + [a] + [b], decisions, offers, tallies)
   require is_joined(joined, decision, a, b)
-  claim are_sound(stretches + [joined], decisions + [decision], settings, tallies)
+  claim are_sound(stretches + [joined], decisions + [decision], offers, tallies)
 
-  later_decision_keeps_chain(stretches, decisions, decision, settings)
+  later_decision_keeps_chain(stretches, decisions, decision, offers)
 }
 
 proof fn later_decision_keeps_chain(
   stretches: [Stretch],
   decisions: [Decision],
   decision: Decision,
-  settings: [List<Setting>],
+  offers: [List<Setting>],
 ) {
-  require are_chained(stretches, decisions, settings), decision.shot > end_of(stretches)
-  claim are_chained(stretches, decisions + [decision], settings)
+  require are_chained(stretches, decisions, offers), decision.shot > end_of(stretches)
+  claim are_chained(stretches, decisions + [decision], offers)
 
   if stretches.size > 0 {
-    later_decision_keeps_chain(stretches[..stretches.size - 1], decisions, decision, settings)
+    later_decision_keeps_chain(stretches[..stretches.size - 1], decisions, decision, offers)
   }
 }
