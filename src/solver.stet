@@ -97,31 +97,20 @@ spec fn keeps_margin(pose: Pose) -> Bool {
 // Whether this is the setting that the search finds on its arc, or a usable shortcut to that one.
 spec fn is_found(setting: Setting, spot: Spot, spin: Spin) -> Bool {
   solve_arc(spot, spin, setting.arc) returns pose
-    and with_shortcuts(Setting { arc: setting.arc, pose }, spot, spin).has(setting)
+    and (setting == Setting { arc: setting.arc, pose }
+      or with_shortcuts(Setting { arc: setting.arc, pose }, spot, spin).has(setting))
 }
 
 // Tries all three arcs, or just the one that's named.
 pub fn solve(spot: Spot, spin: Spin, named_arc: Arc? = none) -> Solution {
   claim if result is :found(settings) {
-    settings.size > 0 and every setting in settings { delivers(setting.pose, spot, spin) }
-  }
-
-  claim if result is :found(settings) {
-    every setting in settings { keeps_margin(setting.pose) }
-  }
-
-  claim if result is :found(settings) and named_arc is some(arc) {
-    every setting in settings { setting.arc == arc }
-  }
-
-  // Shortcuts are only ever extras: they neither replace a setting nor save a shot that has none.
-  claim every arc: Arc {
-    if (named_arc is none or named_arc == arc) and solve_arc(spot, spin, arc) returns pose {
-      result is :found(settings) and settings.has(Setting { arc, pose })
+    settings.size > 0 and every setting in settings {
+      delivers(setting.pose, spot, spin) and keeps_margin(setting.pose)
     }
   }
 
-  // An arc offers the same settings whether or not it's named.
+  // Each arc that's allowed offers just its own setting and the shortcuts to that. So a shortcut
+  // neither replaces a setting nor saves a shot that has none.
   claim every setting: Setting {
     (result is :found(settings) and settings.has(setting))
       == ((named_arc is none or named_arc == setting.arc) and is_found(setting, spot, spin))
@@ -131,12 +120,6 @@ pub fn solve(spot: Spot, spin: Spin, named_arc: Arc? = none) -> Solution {
 
   var settings = List<Setting>(), obstacle = Obstacle.out_of_reach
   for done, arc in Arc.all {
-    invariant every tried in Arc.all[..done] {
-      if (named_arc is none or named_arc == tried) and solve_arc(spot, spin, tried) returns found {
-        settings.has(Setting { arc: tried, pose: found })
-      }
-    }
-
     invariant every setting: Setting {
       settings.has(setting)
         == (Int(setting.arc) < done
@@ -144,8 +127,9 @@ pub fn solve(spot: Spot, spin: Spin, named_arc: Arc? = none) -> Solution {
           and is_found(setting, spot, spin))
     }
 
-    invariant every setting in settings { delivers(setting.pose, spot, spin) }
-    invariant every setting in settings { keeps_margin(setting.pose) }
+    invariant every setting in settings {
+      delivers(setting.pose, spot, spin) and keeps_margin(setting.pose)
+    }
 
     if named_arc is some(named) and named != arc { continue }
     pose = solve_arc(spot, spin, arc) catch met {
