@@ -1,5 +1,7 @@
 // Writes a plan and a finished drill as tables for the coach.
 
+part warnings
+
 import ./drill { Arc, Seconds, Shot, Turn }
 import ./fixed { Vector, degree }
 import ./flight { is_in_play, meter, millimeter }
@@ -79,29 +81,6 @@ const plan_columns: List<Column> = [
   Column { title: "wait", unit: "s" },
 ]
 
-spec fn skip_lines(rows: [Row]) -> [u8] {
-  row = rows.last() else return []
-  skip_lines(rows[..rows.size - 1])
-    + if row.action is :skip(obstacle, arcs) {
-      skip_line(rows.size, row.shot, obstacle, arcs)
-    } else {
-      []
-    }
-}
-
-spec fn skip_line(number: Int, shot: Shot, obstacle: Obstacle, arcs_to_try: [Arc]) -> [u8] {
-  reason = obstacle.reason(shot.arc).bytes + "." + advice(arcs_to_try)
-  "No setting for shot " + signed_decimal(number) + ": " + reason + "\n"
-}
-
-spec fn landing_line(close: CloseLanding) -> [u8] {
-  "Shot "
-    + signed_decimal(close.shot + 1)
-    + " lands less than 0.2 s after shot "
-    + signed_decimal(close.after + 1)
-    + ".\n"
-}
-
 pub fn plan_text(plan: Plan) -> Text {
   // Each shot has one row, in order.
   claim ends_rows_at(result, first_row + plan.rows.size)
@@ -109,57 +88,12 @@ pub fn plan_text(plan: Plan) -> Text {
     shows(result.parts('\n')[first_row + i], plan_row(i + 1, row, plan.has_repeat))
   }
 
-  claim every i, row in plan.rows {
-    if row.action is :skip(obstacle, arcs) {
-      result.contains(skip_warning(i + 1, row.shot, obstacle, arcs))
-    }
-  }
-
-  // Below the table are the skipped shots, then the close landings, and nothing else.
-  claim follows_rows(
-    result,
-    first_row + plan.rows.size,
-    skip_lines(plan.rows) + plan.close_landings.flat_map(close => landing_line(close)),
-  )
+  // Below the table are the warnings, and nothing else.
+  claim follows_rows(result, first_row + plan.rows.size, specified_warnings(plan))
 
   rows = List.filled_by(plan.rows.size, i => plan_row(i + 1, plan.rows[i], plan.has_repeat))
-  var warnings = ""
-  for i, row in plan.rows {
-    // The proof needs a long search without this.
-    invariant warnings == skip_lines(plan.rows[..i])
-
-    // skip_lines works back from the last row.
-    prove plan.rows[..i + 1][..i] == plan.rows[..i]
-    if row.action is :skip(obstacle, arcs) {
-      warnings.add(skip_warning(i + 1, row.shot, obstacle, arcs))
-    }
-  }
-
-  for done, close in plan.close_landings {
-    invariant warnings
-      == skip_lines(plan.rows) + plan.close_landings[..done].flat_map(each => landing_line(each))
-
-    warnings.add(landing_warning(close))
-  }
-
   columns = with_second(plan_columns, Column { title: "times" }, plan.has_repeat)
-  section("Plan for {plan.rows.size.with_noun("shot")}", columns, rows, warnings)
-}
-
-fn skip_warning(number: Int, shot: Shot, obstacle: Obstacle, arcs_to_try: [Arc]) -> Text {
-  claim result == skip_line(number, shot, obstacle, arcs_to_try)
-
-  "No setting for shot {number}: {obstacle.reason(shot.arc)}.{advice(arcs_to_try)}\n"
-}
-
-fn advice(arcs: [Arc]) -> Text {
-  if arcs.is_empty() { "" } else { " Try {arcs.map(arc => arc.name).join(" or ")}." }
-}
-
-fn landing_warning(close: CloseLanding) -> Text {
-  claim result == landing_line(close)
-
-  "Shot {close.shot + 1} lands less than 0.2 s after shot {close.after + 1}.\n"
+  section("Plan for {plan.rows.size.with_noun("shot")}", columns, rows, warnings(plan))
 }
 
 fn plan_row(number: Int, row: Row, has_repeat: Bool) -> List<Text> {
