@@ -62,6 +62,23 @@ test "the help names every kind of spin and every arc" {
   expect drill.Arc.all.all(arc => words.has(arc.name))
 }
 
+const readme: [u8] = embed "../README.md"
+const first_drill: [u8] = embed "../drills/first.txt"
+
+// Returns some lines as README.md shows them, with a blank line on each side.
+fn as_block(text: Str) -> Text {
+  "\n\n{text.lines().map(line => if line.is_empty() { "\n" } else { "    {line}\n" }).join("")}\n"
+}
+
+test "README.md's example runs as shown" with scenarios {
+  scenarios.run(main, autostart: false, files: [("drills/first.txt", first_drill)], () => {
+    ran = run_command("drills/first.txt")
+    expect ran.exit_code == 0 and ran.stderr == ""
+    expect readme.contains(as_block(first_drill.utf8_lossy()))
+    expect readme.contains("It prints this:{as_block(ran.stdout)}The first table")
+  })
+}
+
 const sample: [u8] = embed "../drills/mixed.txt"
 const sample_output: [u8] = embed "../drills/mixed.out"
 
