@@ -116,7 +116,6 @@ fn write_out(lines: [Line]) -> Drill {
     invariant are_below(series.turns, shots.size)
     invariant every repeat in open { are_below(repeat.before.turns, shots.size) }
 
-    prove lines[..at + 1][..at] == lines[..at]
     match line {
       :shot(shot) => {
         series.add_turn(shots.size, rounds: [])

@@ -65,11 +65,7 @@ fn landing_warnings(pairs: [CloseLanding]) -> Text {
   claim result == pairs.flat_map(close => specified_landing_warning(close))
 
   var text = ""
-  for done, close in pairs {
-    invariant text == pairs[..done].flat_map(each => specified_landing_warning(each))
-
-    text.add(landing_warning(close))
-  }
+  for close in pairs { text.add(landing_warning(close)) }
 
   text
 }
